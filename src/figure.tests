@@ -1,0 +1,45 @@
+test read {
+  "991.2"     => 991.2
+  "-0.000001" => -0.000001
+  "1.2300000" => 1.23
+  "0.0000001" => none
+  "1000000"   => none
+  "5,230"     => none
+  ""          => none
+}
+
+test show {
+  12.5, 0.001  => "12.500"
+  -0.25, 0.1   => "-0.25"
+  1200, 5      => "1200"
+  0, 0.01      => "0.00"
+  0.000001, 10 => "0.000001"
+}
+
+test "a printed figure reads back as the same figure" (value: Figure, step: Step) {
+  expect read(show(value, step)) == value
+}
+
+fn rounded(value: Figure, step: Step, mode: Round) -> Figure? {
+  Rounding { step, mode }.apply(Unrounded.of_units(value.units))
+}
+
+test rounded {
+  2.0025, 0.001, :half_up   => 2.003
+  2.0025, 0.001, :half_down => 2.002
+  2.0025, 0.001, :half_even => 2.002
+  2.0035, 0.001, :half_even => 2.004
+  -2.5, 1, :half_up         => -3
+  -2.1, 1, :up              => -3
+  -2.9, 1, :down            => -2
+  -2.9, 1, :ceiling         => -2
+  -2.1, 1, :floor           => -3
+  1232.5, 5, :half_up       => 1235
+  999_999.5, 1, :half_up    => none
+}
+
+test "a product is rounded once, from all of its digits" {
+  // This is 0.00049999995, which would go up if it were first rounded to six places.
+  product = Unrounded.product(0.000505, 0.990099)
+  expect Rounding { step: 0.001, mode: :half_up }.apply(product) == 0
+}
