@@ -1,6 +1,6 @@
 // Exact numbers, and the one place where they're rounded.
 
-type Millionths = Decimal(6)
+pub type Millionths = Decimal(6)
 
 // Any number on a sheet or in a table. The range keeps an interpolation within an i128.
 pub type Figure = Millionths where -1_000_000 < it < 1_000_000
