@@ -1,0 +1,33 @@
+const example: Str = embed "../example/contract.csv"
+
+test "each term is read into its own place" {
+  terms = parse(example.replace("round,vcf,0.0001,half_up", "round,vcf,0.00005,half_even"))
+  expect terms.rounding(:vcf) == Rounding { step: 0.00005, mode: :half_even }
+  expect terms.rounding(:total) == Rounding { step: 0.01, mode: :half_up }
+  expect terms.step(:temperature) == 0.5
+  expect terms.weighing == :in_air
+}
+
+// What's said of the example once `from` is changed to `to`.
+fn refusal(from: Str, to: Str) -> Text {
+  _ = parse(example.replace(from, to)) catch e { return "{e.line else 0}: {e.message}" }
+  "accepted"
+}
+
+test refusal {
+  "round,mass", "# "               => "0: there's no row that starts with round,mass"
+  "step,list", "# "                => "0: there's no row that starts with step,list"
+  "weigh,", "# "                   => "0: there's no row that starts with weigh"
+  "round,wcf", "round,vcf"         => "8: vcf already has a rounding"
+  "step,list", "step,trim"         => "14: trim already has a step"
+  "in_air", "in_air\nweigh,in_air" => "20: there's already a weigh row"
+  "in_air", "wet"                  => "19: found \"wet\", but expected one of in_air, in_vacuum"
+  "total,0.01", "total,0"          => "10: a step has to be above 0, as 0.001 is"
+  "0.01,half_up", "0.01"           => "10: expected round,STAGE,STEP,MODE or step,READING,STEP or weigh,HOW"
+}
+
+test "an unknown stage, mode or reading is refused" {
+  expect refusal("round,mass", "round,depth").starts_with("9: found \"depth\"")
+  expect refusal("0.01,half_up", "0.01,nearest").starts_with("10: found \"nearest\"")
+  expect refusal("step,list", "step,heel").starts_with("14: found \"heel\"")
+}
