@@ -35,3 +35,35 @@ pub fn rows(text: Str) -> List<Row> {
 
   found
 }
+
+// The rows below a heading such as [opening]. `heading` is there to report a mistake at.
+pub data Section { title: Text, heading: Row, rows: List<Row> }
+
+pub fn sections(text: Str) -> List<Section> {
+  var found = List<Section>()
+  for row in rows(text) {
+    if row.cells[0].strip_prefix("[") is some(rest) {
+      title = rest.strip_suffix("]") else fail row.mistake("a heading has to end with ]")
+      if row.cells.size > 1 { fail row.mistake("a heading has to be alone in its row") }
+      found.push(Section { title: title.trim(), heading: row, rows: [] })
+    } else {
+      edit section = found.last() else fail row.mistake("expected a heading in square brackets")
+      section.rows.push(row)
+    }
+  }
+
+  found
+}
+
+// These begin the other rows of a worksheet.
+const reserved_names: List<Text> = ["tank", "trim", "list", "total", "delivered"]
+
+// Refuses a name that couldn't begin a tank's row, or be printed.
+pub fn Row.tank_name(self, name: Str) -> Text {
+  is_ambiguous = reserved_names.has(name) or is_comment(name) or name.starts_with("[")
+  if name.is_empty() or is_ambiguous or name.chars.any(char => char.is_unsafe_to_print()) {
+    fail @mistake("\"{name}\" can't be a tank's name")
+  }
+
+  name
+}

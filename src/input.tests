@@ -7,3 +7,15 @@ test "comments, blank rows and a spreadsheet's padding are left out" {
 test "broken CSV is refused with its line" {
   expect rows("a\n\"b") fails Mistake { line: some(2), .. }
 }
+
+test "rows are grouped under their headings" {
+  expect sections("[ a b ],,\n1\n2\n[c]").map(section => (section.title, section.rows.size))
+    == [("a b", 2), ("c", 0)]
+  expect sections(each("1\n[a]", "[a", "[a],1")) fails Mistake { line: some(1), .. }
+}
+
+test "a tank can't have a name that would read as something else" {
+  row = Row { line: 1, cells: ["x"] }
+  expect row.tank_name("#1 Port") == "#1 Port"
+  expect row.tank_name(each("", "total", "# 1", "[1]", "1\u{1b}P")) fails Mistake { .. }
+}

@@ -1,0 +1,39 @@
+const example: Str = embed "../example/tables.csv"
+
+test "each table is filed under its tank" {
+  barge = parse(example)
+  expect barge.tanks.keys() == ["1P", "1S"]
+  starboard = barge.tanks.get("1S") else panic("it's in the example")
+  expect starboard.volume.look_up(2000, 0).entry == 182.79
+  expect starboard.trim?.columns == [-1, 0, 1, 2]
+  expect starboard.list?.entries == [[-20, 0, 22], [-26, 0, 26]]
+  expect barge.vcf.look_up(50, 985).entry == 0.9758
+}
+
+// What's said of the example once `from` is changed to `to`.
+fn refusal(from: Str, to: Str) -> Text {
+  _ = parse(example.replace(from, to)) catch e { return "{e.line else 0}: {e.message}" }
+  "accepted"
+}
+
+test refusal {
+  "[list 1S]", "[list 1P]"            => "41: [list 1P] is given twice"
+  "[list 1S]", "[list 2S]"            => "0: there's no [volume 2S] table"
+  "[list 1S]", "[heel 1S]"            => "41: expected [volume TANK], [trim TANK], [list TANK] or [vcf]"
+  "[list 1S]", "[list 1S]\n[list 2S]" => "41: [list 1S] has no entries"
+  "2000,183.275", "2,000,183.275"     => "8: expected 2 cells, but found 3"
+  "2000,183.275", "1000,183.275"      => "8: each depth has to be above the one before it"
+  "183.275", "18.3275"                => "8: a volume can't be less than the one at the depth before it"
+  "0.412", "-0.412"                   => "6: a volume can't be negative"
+  "0.9830", "0"                       => "50: a volume correction factor has to be above 0"
+  "980,985", "985,980"                => "48: each density has to be above the one before it"
+  "temperature,", "density,"          => "48: expected the word temperature, and then each column's density"
+}
+
+test "a blank entry isn't taken as 0" {
+  expect refusal("0,22,0,-20", "0,22,,-20").starts_with("22: expected a number")
+}
+
+test "the vcf table is required" {
+  expect parse("") fails Mistake { message: "there's no [vcf] table", .. }
+}
