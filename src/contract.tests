@@ -1,7 +1,7 @@
-const example: Str = embed "../example/contract.csv"
+import ./samples { contract_text }
 
 test "each term is read into its own place" {
-  terms = parse(example.replace("round,vcf,0.0001,half_up", "round,vcf,0.00005,half_even"))
+  terms = parse(contract_text.replace("round,vcf,0.0001,half_up", "round,vcf,0.00005,half_even"))
   expect terms.rounding(:vcf) == Rounding { step: 0.00005, mode: :half_even }
   expect terms.rounding(:total) == Rounding { step: 0.01, mode: :half_up }
   expect terms.step(:temperature) == 0.5
@@ -10,7 +10,7 @@ test "each term is read into its own place" {
 
 // What's said of the example once `from` is changed to `to`.
 fn refusal(from: Str, to: Str) -> Text {
-  _ = parse(example.replace(from, to)) catch e { return "{e.line else 0}: {e.message}" }
+  _ = parse(contract_text.replace(from, to)) catch e { return "{e.line else 0}: {e.message}" }
   "accepted"
 }
 

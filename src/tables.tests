@@ -1,7 +1,7 @@
-const example: Str = embed "../example/tables.csv"
+import ./samples { tables_text }
 
 test "each table is filed under its tank" {
-  barge = parse(example)
+  barge = parse(tables_text)
   expect barge.tanks.keys() == ["1P", "1S"]
   starboard = barge.tanks.get("1S") else panic("it's in the example")
   expect starboard.volume.look_up(2000, 0).entry == 182.79
@@ -12,7 +12,7 @@ test "each table is filed under its tank" {
 
 // What's said of the example once `from` is changed to `to`.
 fn refusal(from: Str, to: Str) -> Text {
-  _ = parse(example.replace(from, to)) catch e { return "{e.line else 0}: {e.message}" }
+  _ = parse(tables_text.replace(from, to)) catch e { return "{e.line else 0}: {e.message}" }
   "accepted"
 }
 

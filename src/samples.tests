@@ -1,0 +1,3 @@
+// The example barge's files, for the other tests.
+pub const contract_text: Str = embed "../example/contract.csv"
+pub const tables_text: Str = embed "../example/tables.csv"

@@ -1,0 +1,179 @@
+// From one tank's readings to the mass of fuel in it, a stage at a time.
+import ./contract { Contract, Weighing }
+import ./figure { Figure, Rounding, Unrounded, units_in_one }
+import ./grid { Grid, Outside, covers }
+import ./item { Stage }
+import ./tables { Kind, TankTables }
+
+pub data Tilt { trim: Figure, list: Figure }
+
+// `density` is at 15 °C, in kg/m3.
+pub data Dip { depth: Figure, temperature: Figure, density: Figure }
+
+// `entry` holds the table's own figure, as it was before the stage was rounded.
+pub type Source = entry(Figure) | interpolated | no_table
+pub data LookedUp { value: Figure, source: Source }
+
+pub data Working {
+  trim_correction: LookedUp,
+  list_correction: LookedUp,
+  corrected_depth: Figure,
+  observed_volume: LookedUp,
+  vcf: LookedUp,
+  standard_volume: Figure,
+  wcf: Figure,
+  mass: Figure,
+}
+
+pub type Refusal =
+  | outside(Kind, Outside)
+  | no_table_for_tilt(Kind, Figure)
+  | lighter_than_air(Figure)
+  | too_large(Stage)
+
+const kilograms_in_tonne = 1000
+
+pub fn round(terms: Contract, stage: Stage, value: Unrounded) -> Figure {
+  claim if succeeds {
+    terms.rounding(stage).gives(value.numerator, value.denominator, result.units)
+  }
+
+  terms.rounding(stage).apply(value) else fail Refusal.too_large(stage)
+}
+
+// Whether the reading is inside the table, and `value` is what the table gives for it, rounded.
+pub spec fn is_read_from(
+  grid: Grid,
+  row: Figure,
+  column: Figure,
+  rounding: Rounding,
+  value: Figure,
+) -> Bool {
+  covers(grid.rows, row)
+    and covers(grid.columns, column)
+    and grid.look_up(row, column) returns found
+    and rounding.gives(found.value.numerator, found.value.denominator, value.units)
+}
+
+table stage_of(kind: Kind) -> Stage {
+  :volume => :observed_volume
+  :trim   => :trim_correction
+  :list   => :list_correction
+  :vcf    => :vcf
+}
+
+fn read_table(terms: Contract, kind: Kind, grid: Grid, row: Figure, column: Figure) -> LookedUp {
+  claim if succeeds {
+    is_read_from(grid, row, column, terms.rounding(stage_of(kind)), result.value)
+  }
+
+  // An entry reaches the sheet unchanged, unless it has digits that the contract rounds away.
+  claim every i in 0..grid.rows.size {
+    every j in 0..grid.columns.size {
+      entry = grid.entries[i][j]
+      if grid.rows[i] == row and grid.columns[j] == column {
+        (fails or result.source == :entry(entry))
+          and if entry.units % terms.rounding(stage_of(kind)).step.units == 0 {
+            succeeds and result.value == entry
+          }
+      }
+    }
+  }
+
+  found = grid.look_up(row, column) catch outside { fail Refusal.outside(kind, outside) }
+  LookedUp {
+    value: round(terms, stage_of(kind), found.value),
+    source: if found.entry is some(entry) { :entry(entry) } else { :interpolated },
+  }
+}
+
+// A tank with no table for a tilt has only been calibrated level.
+fn correction(terms: Contract, kind: Kind, grid: Grid?, depth: Figure, tilt: Figure) -> LookedUp {
+  if grid is some(corrections) { return read_table(terms, kind, corrections, depth, tilt) }
+  if tilt != 0 { fail Refusal.no_table_for_tilt(kind, tilt) }
+  LookedUp { value: 0, source: :no_table }
+}
+
+// Whether each figure in `working` follows from the rounded figures before it.
+pub spec fn is_worked_out(
+  working: Working,
+  terms: Contract,
+  tank: TankTables,
+  vcf_table: Grid,
+  tilt: Tilt,
+  dip: Dip,
+) -> Bool {
+  trim = working.trim_correction.value
+  list = working.list_correction.value
+  depth = working.corrected_depth
+  volume = working.observed_volume.value
+  vcf = working.vcf.value
+  standard = working.standard_volume
+
+  is_trim_right = if tank.trim is some(grid) {
+    is_read_from(grid, dip.depth, tilt.trim, terms.rounding(:trim_correction), trim)
+  } else {
+    tilt.trim == 0 and trim == 0
+  }
+
+  is_list_right = if tank.list is some(grid) {
+    is_read_from(grid, dip.depth, tilt.list, terms.rounding(:list_correction), list)
+  } else {
+    tilt.list == 0 and list == 0
+  }
+
+  is_trim_right
+    and is_list_right
+    and terms.rounding(:corrected_depth)
+      .gives(dip.depth.units + trim.units + list.units, 1, depth.units)
+    and is_read_from(tank.volume, depth, 0, terms.rounding(:observed_volume), volume)
+    and is_read_from(vcf_table, dip.temperature, dip.density, terms.rounding(:vcf), vcf)
+    and terms.rounding(:standard_volume)
+      .gives(volume.units * vcf.units, units_in_one, standard.units)
+    and terms.rounding(:wcf)
+      .gives(dip.density.units - terms.weighing.buoyancy.units, 1000, working.wcf.units)
+    and terms.rounding(:mass)
+      .gives(standard.units * working.wcf.units, units_in_one, working.mass.units)
+}
+
+pub fn work_out(
+  terms: Contract,
+  tank: TankTables,
+  vcf_table: Grid,
+  tilt: Tilt,
+  dip: Dip,
+) -> Working {
+  claim if succeeds { is_worked_out(result, terms, tank, vcf_table, tilt, dip) }
+
+  // This is what a density in kg/L looks like, and it would make the mass a thousandth of itself.
+  if dip.density <= Weighing.in_air.buoyancy { fail Refusal.lighter_than_air(dip.density) }
+
+  trim_correction = correction(terms, :trim, tank.trim, dip.depth, tilt.trim)
+  list_correction = correction(terms, :list, tank.list, dip.depth, tilt.list)
+  depth = dip.depth + trim_correction.value + list_correction.value
+  corrected_depth = round(terms, :corrected_depth, Unrounded.of_units(depth.units))
+
+  observed_volume = read_table(terms, :volume, tank.volume, corrected_depth, 0)
+  vcf = read_table(terms, :vcf, vcf_table, dip.temperature, dip.density)
+  standard_volume =
+    round(terms, :standard_volume, Unrounded.product(observed_volume.value, vcf.value))
+
+  net_density = dip.density - terms.weighing.buoyancy
+  wcf = round(terms, :wcf, Unrounded {
+    numerator: net_density.units,
+    denominator: kilograms_in_tonne,
+  })
+
+  mass = round(terms, :mass, Unrounded.product(standard_volume, wcf))
+
+  Working {
+    trim_correction,
+    list_correction,
+    corrected_depth,
+    observed_volume,
+    vcf,
+    standard_volume,
+    wcf,
+    mass,
+  }
+}

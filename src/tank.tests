@@ -1,0 +1,76 @@
+import ./samples { contract_text, tables_text }
+
+const level = Tilt { trim: 0, list: 0 }
+const warm = Dip { depth: 5230, temperature: 45.5, density: 991.2 }
+
+fn port_tank(
+  tilt: Tilt,
+  dip: Dip,
+  terms: Str = contract_text,
+  barge_text: Str = tables_text,
+) -> Working {
+  barge = tables.parse(barge_text)
+  tank = barge.tanks.get("1P") else panic("it's in the example")
+  work_out(contract.parse(terms), tank, barge.vcf, tilt, dip)
+}
+
+test "a tank that was worked out by hand" {
+  expect port_tank(Tilt { trim: 0.75, list: -0.5 }, warm) == Working {
+    trim_correction: LookedUp { value: -32, source: :interpolated },  // -31.865
+    list_correction: LookedUp { value: 6, source: :interpolated },    // 6.3717
+    corrected_depth: 5204,
+    observed_volume: LookedUp { value: 498.078, source: :interpolated },  // 498.077768
+    vcf: LookedUp { value: 0.9791, source: :interpolated },               // 0.979053
+    standard_volume: 487.668,                                             // 487.6681698
+    wcf: 0.9901,
+    mass: 482.840,  // 482.8400868
+  }
+}
+
+test "weighing in a vacuum takes nothing off the density" {
+  expect port_tank(level, warm, contract_text.replace("in_air", "in_vacuum")).wcf == 0.9912
+}
+
+test "an entry is unchanged, and is kept beside a coarser contract's rounding" {
+  dip = Dip { ..warm, depth: 2000 }
+  expect port_tank(level, dip).observed_volume
+    == LookedUp { value: 183.275, source: :entry(183.275) }
+
+  coarse = contract_text.replace("observed_volume,0.001", "observed_volume,0.1")
+  expect port_tank(level, dip, coarse).observed_volume
+    == LookedUp { value: 183.3, source: :entry(183.275) }
+}
+
+test "each reading is refused outside its table" {
+  expect port_tank(Tilt { trim: 2.01, list: 0 }, warm) fails Refusal.outside(:trim, _)
+  expect port_tank(Tilt { trim: 0, list: -2.1 }, warm) fails Refusal.outside(:list, _)
+  expect port_tank(level, Dip { ..warm, depth: 6001 }) fails Refusal.outside(:trim, _)
+  expect port_tank(level, Dip { ..warm, temperature: 29.9 }) fails Refusal.outside(:vcf, _)
+  expect port_tank(level, Dip { ..warm, density: 995.1 }) fails Refusal.outside(:vcf, _)
+}
+
+test "a depth that the tilt corrects past the volume table is refused" {
+  expect port_tank(Tilt { trim: 1, list: 0 }, Dip { ..warm, depth: 10 }) fails Refusal.outside(
+    :volume,
+    Outside { reading: -25, .. },
+  )
+}
+
+test "a tank with no list table can only be gauged upright" {
+  barge = tables_text.replace("[list 1P]\ndepth,-2,0,2\n0,22,0,-20\n6000,26,0,-26\n", "")
+  expect port_tank(level, warm, barge_text: barge).list_correction.source == :no_table
+  expect port_tank(
+    Tilt { trim: 0, list: 0.1 },
+    warm,
+    barge_text: barge,
+  ) fails Refusal.no_table_for_tilt(:list, _)
+}
+
+test "a density in kg/L is refused" {
+  expect port_tank(level, Dip { ..warm, density: 0.9912 }) fails Refusal.lighter_than_air(_)
+}
+
+test "a stage that reaches a million is refused" {
+  barge = tables_text.replace("0.9759", "999999")
+  expect port_tank(level, warm, barge_text: barge) fails Refusal.too_large(:standard_volume)
+}
