@@ -14,3 +14,6 @@ pub type Stage =
   | wcf  // the weight conversion factor, in tonnes for each cubic metre
   | mass
   | total
+
+// The tanks are measured before the ship is supplied, and after.
+pub type Gauging = opening | closing

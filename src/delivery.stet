@@ -1,0 +1,99 @@
+// Adds up the tanks at each gauging, and takes one total from the other.
+import ./contract { Contract }
+import ./figure { Figure, Millionths, Unrounded }
+import ./item { Gauging }
+import ./tables { Tables }
+import ./tank { Dip, Tilt, Working }
+
+pub data TankDip { name: Text, dip: Dip }
+pub data GaugingReadings { tilt: Tilt, tanks: List<TankDip> }
+pub data Readings { opening: GaugingReadings, closing: GaugingReadings }
+
+pub data GaugedTank { name: Text, dip: Dip, working: Working }
+pub data Gauged { tilt: Tilt, tanks: List<GaugedTank>, total: Figure }
+pub data Delivery { opening: Gauged, closing: Gauged }
+
+pub type Refusal =
+  | unknown_tank(Gauging, Text)
+  | in_tank(Gauging, Text, tank.Refusal)
+  | total_too_large(Gauging)
+
+// The totals are already rounded, so this never is.
+pub fn Delivery.delivered(self) -> Millionths { @opening.total - @closing.total }
+
+pub spec fn is_gauged_tank(
+  gauged: GaugedTank,
+  terms: Contract,
+  barge: Tables,
+  tilt: Tilt,
+  given: TankDip,
+) -> Bool {
+  gauged.name == given.name
+    and gauged.dip == given.dip
+    and barge.tanks.get(given.name) is some(own_tables)
+    and tank.is_worked_out(gauged.working, terms, own_tables, barge.vcf, tilt, given.dip)
+}
+
+pub fn gauge_tank(
+  terms: Contract,
+  barge: Tables,
+  gauging: Gauging,
+  tilt: Tilt,
+  given: TankDip,
+) -> GaugedTank {
+  claim if succeeds { is_gauged_tank(result, terms, barge, tilt, given) }
+
+  own_tables = barge.tanks.get(given.name) else fail Refusal.unknown_tank(gauging, given.name)
+  working = tank.work_out(terms, own_tables, barge.vcf, tilt, given.dip) catch why {
+    fail Refusal.in_tank(gauging, given.name, why)
+  }
+
+  GaugedTank { name: given.name, dip: given.dip, working }
+}
+
+pub fn mass_units(tanks: [GaugedTank]) -> i128 {
+  tanks.sum(gauged => i128(gauged.working.mass.units))
+}
+
+pub fn round_total(terms: Contract, gauging: Gauging, units: i128) -> Figure {
+  terms.rounding(:total).apply(Unrounded.of_units(units)) else fail Refusal.total_too_large(gauging)
+}
+
+// Whether every tank that was dipped is worked out once, and the total is their rounded sum.
+pub spec fn is_gauged(
+  gauged: Gauged,
+  terms: Contract,
+  barge: Tables,
+  given: GaugingReadings,
+) -> Bool {
+  masses = gauged.tanks.sum(one => one.working.mass.units)
+
+  gauged.tilt == given.tilt
+    and gauged.tanks.size == given.tanks.size
+    and terms.rounding(:total).gives(masses, 1, gauged.total.units)
+    and every i in 0..given.tanks.size {
+      is_gauged_tank(gauged.tanks[i], terms, barge, given.tilt, given.tanks[i])
+    }
+}
+
+pub fn gauge(terms: Contract, barge: Tables, gauging: Gauging, given: GaugingReadings) -> Gauged {
+  claim if succeeds { is_gauged(result, terms, barge, given) }
+
+  tanks = given.tanks.map(one => gauge_tank(terms, barge, gauging, given.tilt, one))
+  Gauged { tilt: given.tilt, total: round_total(terms, gauging, mass_units(tanks)), tanks }
+}
+
+pub fn work_out(terms: Contract, barge: Tables, readings: Readings) -> Delivery {
+  claim if succeeds {
+    is_gauged(result.opening, terms, barge, readings.opening)
+      and is_gauged(result.closing, terms, barge, readings.closing)
+  }
+
+  // Nobody is billed for fuel that rounding made up: if no reading moved, nothing was delivered.
+  claim if succeeds and readings.opening == readings.closing { result.delivered() == 0 }
+
+  Delivery {
+    opening: gauge(terms, barge, :opening, readings.opening),
+    closing: gauge(terms, barge, :closing, readings.closing),
+  }
+}
