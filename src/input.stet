@@ -10,11 +10,14 @@ pub data Row { line: Int, cells: Cells }
 
 pub fn Row.mistake(self, message: Str) -> Mistake { Mistake { line: @line, message } }
 
-pub fn Row.number(self, cell: Str) -> Figure {
-  figure.read(cell) else fail @mistake(
-    "expected a number below a million with at most six places, but found \"{cell}\""
-  )
+pub fn number(cell: Str, line: Int) -> Figure {
+  figure.read(cell) else fail Mistake {
+    line,
+    message: "expected a number below a million with at most six places, but found \"{cell}\"",
+  }
 }
+
+pub fn Row.number(self, cell: Str) -> Figure { number(cell, @line) }
 
 // A tank may be called "#1P", so a comment needs a space after its mark.
 fn is_comment(text: Str) -> Bool { text == "#" or text.starts_with("# ") }

@@ -17,3 +17,40 @@ pub type Stage =
 
 // The tanks are measured before the ship is supplied, and after.
 pub type Gauging = opening | closing
+
+pub type Item = reading(Reading) | stage(Stage) | delivered
+
+pub fn Item.named(name: Str) -> Item? {
+  if Reading.from_name(name) is some(reading) { return :reading(reading) }
+  if Stage.from_name(name) is some(stage) { return :stage(stage) }
+  if name == "delivered" { :delivered } else { none }
+}
+
+pub fn Item.text(self) -> Str {
+  match self {
+    :reading(reading) => reading.name
+    :stage(stage) => stage.name
+    :delivered => "delivered"
+  }
+}
+
+// What there's one of each figure for.
+pub type Scope = tank | gauging | delivery
+
+pub fn Item.scope(self) -> Scope {
+  match self {
+    :delivered => :delivery
+    :reading(:trim | :list) | :stage(:total) => :gauging
+    :reading(_) | :stage(_) => :tank
+  }
+}
+
+// Names one figure on a sheet, as "opening 1P depth", "closing total" and "delivered" do.
+pub data Label { gauging: Gauging?, tank: Text?, item: Item }
+
+pub fn Label.text(self) -> Text {
+  var text = ""
+  if @gauging is some(gauging) { text.add("{gauging.name} ") }
+  if @tank is some(name) { text.add("{name} ") }
+  text + @item.text()
+}
