@@ -11,14 +11,14 @@ pub const units_in_one = 1_000_000
 pub fn read(text: Str) -> Figure? { Figure.of(try Millionths.read(text)) }
 
 // Writes `value` with as many places as `step` has. It adds places rather than drop a digit.
-pub fn show(value: Figure, step: Step = 1) -> Text {
+pub fn show(value: Millionths, step: Step = 1) -> Text {
   (whole, fraction) = split_at_point(value)
   places = split_at_point(step).1.size
   digits = fraction.pad_end(places, '0')
   if digits.is_empty() { whole } else { "{whole}.{digits}" }
 }
 
-fn split_at_point(value: Figure) -> (Text, Text) {
+fn split_at_point(value: Millionths) -> (Text, Text) {
   shortest = value.text().without_trailing_zeros()
   (whole, fraction) = shortest.cut('.')
   (whole, fraction else "")

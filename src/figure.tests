@@ -16,8 +16,8 @@ test show {
   0.000001, 10 => "0.000001"
 }
 
-test "a printed figure reads back as the same figure" (value: Figure, step: Step) {
-  expect read(show(value, step)) == value
+test "a printed figure reads back as the same figure" (value: Millionths, step: Step) {
+  expect Millionths.read(show(value, step)) == value
 }
 
 fn rounded(value: Figure, step: Step, mode: Round) -> Figure? {

@@ -34,6 +34,18 @@ pub fn Item.text(self) -> Str {
   }
 }
 
+pub fn Item.unit(self) -> Str {
+  match self {
+    :reading(:trim | :list | :depth) => ""
+    :stage(:trim_correction | :list_correction | :corrected_depth | :vcf) => ""
+    :reading(:temperature) => "°C"
+    :reading(:density) => "kg/m3"
+    :stage(:observed_volume | :standard_volume) => "m3"
+    :stage(:wcf) => "t/m3"
+    :stage(:mass | :total) | :delivered => "t"
+  }
+}
+
 // What there's one of each figure for.
 pub type Scope = tank | gauging | delivery
 

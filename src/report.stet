@@ -1,0 +1,77 @@
+// All the wording: the printed sheet, and why a delivery is refused.
+import unicode
+import ./delivery
+import ./figure { show }
+import ./grid { Outside }
+import ./sheet { Line }
+import ./tables { Kind }
+import ./tank
+
+pub fn worksheet(lines: [Line]) -> Text {
+  var rows: List<List<Text>> = [["line", "figure", "value"]]
+  for index, line in lines {
+    if index > 0 and starts_group(lines[index - 1], line) { rows.push([]) }
+    rows.push([
+      "{index + 1}",
+      line.label.text(),
+      line.printed(),
+      line.label.item.unit(),
+      note(line),
+    ])
+  }
+
+  tabulate(rows, [:right, :left, :right])
+}
+
+fn starts_group(previous: Line, line: Line) -> Bool {
+  previous.label.gauging != line.label.gauging or previous.label.tank != line.label.tank
+}
+
+fn note(line: Line) -> Text {
+  if line.label.item == :delivered and line.value < 0 {
+    return "the barge gained fuel: are the gaugings swapped?"
+  }
+
+  match line.source {
+    some(:entry(entry)) if entry == line.value => "table entry"
+    some(:entry(entry)) => "table entry {show(entry)}, then rounded"
+    some(:interpolated) => "interpolated"
+    some(:no_table) => "no table"
+    none => ""
+  }
+}
+
+// Empty cells at the end of a row would leave spaces after it.
+fn tabulate(rows: [List<Text>], alignments: [unicode.Align]) -> Text {
+  unicode.format_table(rows, alignments).lines().map(line => "{line.trim_end()}\n").join("")
+}
+
+pub fn refusal(why: delivery.Refusal) -> Text {
+  match why {
+    :unknown_tank(gauging, name) => "{gauging.name} {name}: there's no [volume {name}] table"
+    :in_tank(gauging, name, reason) => "{gauging.name} {name}: {tank_refusal(name, reason)}"
+    :total_too_large(gauging) => "{gauging.name} total reaches a million, which is too large"
+  }
+}
+
+fn tank_refusal(name: Str, why: tank.Refusal) -> Text {
+  match why {
+    :outside(kind, outside) => outside_table(name, kind, outside)
+    :no_table_for_tilt(kind, tilt) =>
+      "{kind.name} {show(tilt)} isn't 0, and there's no [{kind.name} {name}] table"
+    :lighter_than_air(density) => "density {show(density)} is no heavier than air: give it in kg/m3"
+    :too_large(stage) => "{stage.name} reaches a million, which is too large"
+  }
+}
+
+fn outside_table(name: Str, kind: Kind, outside: Outside) -> Text {
+  reading = match outside.direction {
+    :row if kind == :volume => "corrected_depth"
+    :row => kind.row_name
+    :column => kind.column_name
+  }
+
+  title = if kind == :vcf { "vcf" } else { "{kind.name} {name}" }
+  range = "{show(outside.lowest)} to {show(outside.highest)}"
+  "{reading} {show(outside.reading)} is outside the [{title}] table, which runs from {range}"
+}
