@@ -58,3 +58,22 @@ line  figure                        value
   50  closing total                232.25  t
 
   51  delivered                    727.15  t
+
+Change in the delivered mass, in tonnes, if one reading were a step lower or higher:
+reading                 step  lower  higher
+opening trim            0.05  +0.38   -0.38
+opening list             0.1   0.00    0.00
+opening 1P depth           1  -0.09   +0.10
+opening 1P temperature   0.5  +0.15   -0.20
+opening 1P density       0.1  -0.10   +0.05
+opening 1S depth           1  -0.09   +0.10
+opening 1S temperature   0.5  +0.19   -0.15
+opening 1S density       0.1  -0.05   +0.05
+closing trim            0.05  -0.37   +0.37
+closing list             0.1   0.00    0.00
+closing 1P depth           1  +0.09   -0.09
+closing 1P temperature   0.5  -0.04   +0.05
+closing 1P density       0.1  +0.01   -0.01
+closing 1S depth           1  +0.09   -0.09
+closing 1S temperature   0.5  -0.05   +0.03
+closing 1S density       0.1  +0.01   -0.01

@@ -4,6 +4,7 @@ import io
 import system
 import ./contract
 import ./delivery
+import ./effects
 import ./input { Mistake }
 import ./readings
 import ./report
@@ -43,7 +44,13 @@ fn run(options: Options) -> Text {
     fail Refused { message: report.refusal(why) }
   }
 
-  report.worksheet(sheet.lines(terms, worked))
+  step_effects = effects.of_each_reading(terms, barge, worked)
+  parts = [
+    report.worksheet(sheet.lines(terms, worked)),
+    report.step_effects(step_effects, terms.rounding(:total).step),
+  ]
+
+  parts.join("\n")
 }
 
 fn main() -> u8 {

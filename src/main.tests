@@ -68,6 +68,16 @@ test "a barge that gained fuel gets a negative figure and a warning" with scenar
   })
 }
 
+test "a step past a table's edge is shown as refused, and the sheet is still printed"
+    with scenarios {
+  with_example(() => {
+    result = run_with("trim,1.6", "trim,2")
+    expect result.exit_code == 0
+    expect result.stdout.lines()
+      .any(line => line.starts_with("closing trim") and line.ends_with(" refused"))
+  })
+}
+
 test "a reader that goes away ends the tool with 141" with scenarios {
   with_example(() => {
     process = start_command(command)

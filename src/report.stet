@@ -1,7 +1,8 @@
-// All the wording: the printed sheet, and why a delivery is refused.
+// All the wording: the printed sheet, the effects of a step, and why a delivery is refused.
 import unicode
 import ./delivery
-import ./figure { show }
+import ./effects { Effect }
+import ./figure { Millionths, Step, show }
 import ./grid { Outside }
 import ./sheet { Line }
 import ./tables { Kind }
@@ -39,6 +40,24 @@ fn note(line: Line) -> Text {
     some(:no_table) => "no table"
     none => ""
   }
+}
+
+// `total_step` is what the totals are rounded to.
+pub fn step_effects(found: [Effect], total_step: Step) -> Text {
+  var rows: List<List<Text>> = [["reading", "step", "lower", "higher"]]
+  for effect in found {
+    lower = change(effect.lower, total_step)
+    higher = change(effect.higher, total_step)
+    rows.push([effect.label.text(), show(effect.step), lower, higher])
+  }
+
+  "Change in the delivered mass, in tonnes, if one reading were a step lower or higher:\n"
+    + tabulate(rows, [:left, :right, :right, :right])
+}
+
+fn change(tonnes: Millionths?, step: Step) -> Text {
+  amount = tonnes else return "refused"
+  if amount > 0 { "+{show(amount, step)}" } else { show(amount, step) }
 }
 
 // Empty cells at the end of a row would leave spaces after it.
