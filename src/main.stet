@@ -1,8 +1,9 @@
-// barge TABLES CONTRACT READINGS
+// barge TABLES CONTRACT READINGS [--customer FILE]
 import cli
 import io
 import system
 import ./contract
+import ./customer
 import ./delivery
 import ./effects
 import ./input { Mistake }
@@ -13,19 +14,22 @@ import ./tables
 
 // Works out the mass of fuel that a barge delivered, from its tank dips.
 data Options {
-  tables: cli.File,    // the barge's volume, tilt and temperature tables
-  contract: cli.File,  // the rounding for each stage, and the step for each reading
-  readings: cli.File,  // the opening and closing dips, temperatures, densities and tilt
+  tables: cli.File,     // the barge's volume, tilt and temperature tables
+  contract: cli.File,   // the rounding for each stage, and the step for each reading
+  readings: cli.File,   // the opening and closing dips, temperatures, densities and tilt
+  customer: cli.File?,  // the customer's worksheet, to compare with ours
 }
 
 Options is cli.Cli {
   tables as "TABLES", contract as "CONTRACT", readings as "READINGS"
 }
 
+const exit_disagreed: u8 = 1
 const exit_refused: u8 = 2
 const exit_output_lost: u8 = 3
 
 type Refused { message: Text }
+type Outcome { output: Text, is_disputed: Bool }
 
 fn load<T: Owned>(file: cli.File, parse: fn(Str) -> T fails Mistake) -> T {
   text = io.read_text(file.path()) catch e { fail Refused { message: "{e.unquoted()}" } }
@@ -36,7 +40,7 @@ fn load<T: Owned>(file: cli.File, parse: fn(Str) -> T fails Mistake) -> T {
 }
 
 // Returns all that's to be printed, so that a refusal never follows part of a sheet.
-fn run(options: Options) -> Text {
+fn run(options: Options) -> Outcome {
   barge = load(options.tables, text => tables.parse(text))
   terms = load(options.contract, text => contract.parse(text))
   given = load(options.readings, text => readings.parse(text))
@@ -44,24 +48,29 @@ fn run(options: Options) -> Text {
     fail Refused { message: report.refusal(why) }
   }
 
+  ours = sheet.lines(terms, worked)
   step_effects = effects.of_each_reading(terms, barge, worked)
-  parts = [
-    report.worksheet(sheet.lines(terms, worked)),
-    report.step_effects(step_effects, terms.rounding(:total).step),
-  ]
+  output =
+    report.worksheet(ours) + "\n" + report.step_effects(step_effects, terms.rounding(:total).step)
 
-  parts.join("\n")
+  file = options.customer else return Outcome { output, is_disputed: false }
+  theirs = load(file, text => customer.parse(text))
+  verdict = customer.compare(ours, theirs)
+  Outcome {
+    output: output + "\n" + report.comparison(verdict, ours, theirs),
+    is_disputed: verdict is not :agrees,
+  }
 }
 
 fn main() -> u8 {
   options = cli.read<Options>("barge") catch e { return cli.report(e) }
-  output = run(options) catch refused {
+  outcome = run(options) catch refused {
     return io.report(exit_refused, "barge: {system.unquoted_line(refused.message)}")
   }
 
-  io.with_stdout(add => add(output)) catch e {
+  io.with_stdout(add => add(outcome.output)) catch e {
     return io.report(exit_output_lost, "barge: the output is incomplete: {e}")
   }
 
-  0
+  if outcome.is_disputed { exit_disagreed } else { 0 }
 }

@@ -1,6 +1,6 @@
 // These tests run the real main on a simulated machine.
 import server/scenarios { CommandResult, run_command, start_command, write_file }
-import ./samples { contract_text, readings_text, tables_text }
+import ./samples { contract_text, customer_text, readings_text, tables_text }
 
 const example_output: Str = embed "../example/output.txt"
 const command = "tables contract readings"
@@ -75,6 +75,46 @@ test "a step past a table's edge is shown as refused, and the sheet is still pri
     expect result.exit_code == 0
     expect result.stdout.lines()
       .any(line => line.starts_with("closing trim") and line.ends_with(" refused"))
+  })
+}
+
+fn compare_with(worksheet: Str) -> CommandResult {
+  write_file("customer", worksheet)
+  run_command("{command} --customer customer")
+}
+
+// The example's sheet, and then this verdict.
+fn judged(exit_code: u8, verdict: [Str]) -> CommandResult {
+  CommandResult { exit_code, stdout: "{example_output}\n{verdict.join("\n")}\n" }
+}
+
+test "the first line that the customer disputes is named, with both figures" with scenarios {
+  with_example(() => {
+    expect compare_with(customer_text) == judged(1, [
+      "The customer's worksheet first disagrees at line 10, opening 1P vcf:",
+      "  ours    0.9791",
+      "  theirs  0.9790  (line 6 of their file)",
+      "It leaves out 2 earlier lines, which couldn't be compared.",
+    ])
+
+    expect compare_with("[opening]\ntrim,-0.75") == judged(1, [
+      "The customer's worksheet first disagrees at line 1, opening trim:",
+      "  ours     0.75",
+      "  theirs  -0.75  (line 2 of their file)",
+    ])
+
+    expect compare_with("[closing]\ntank,mass\n2P,4") == judged(1, [
+      "The customer's worksheet first disagrees at a tank that we didn't gauge.",
+      "Line 3 of their file has closing 2P mass 4.",
+    ])
+  })
+}
+
+test "an agreement says how much was compared" with scenarios {
+  with_example(() => {
+    expect compare_with(readings_text)
+      == judged(0, ["The customer's worksheet agrees on all that it gives: 16 of 51 lines."])
+    expect compare_with("") == refused("customer: there are no figures to compare")
   })
 }
 

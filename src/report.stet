@@ -1,5 +1,6 @@
-// All the wording: the printed sheet, the effects of a step, and why a delivery is refused.
+// All the wording: the sheet, the effects of a step, the comparison, and why a delivery is refused.
 import unicode
+import ./customer { Verdict, Worksheet }
 import ./delivery
 import ./effects { Effect }
 import ./figure { Millionths, Step, show }
@@ -58,6 +59,33 @@ pub fn step_effects(found: [Effect], total_step: Step) -> Text {
 fn change(tonnes: Millionths?, step: Step) -> Text {
   amount = tonnes else return "refused"
   if amount > 0 { "+{show(amount, step)}" } else { show(amount, step) }
+}
+
+pub fn comparison(verdict: Verdict, ours: [Line], theirs: Worksheet) -> Text {
+  match verdict {
+    :agrees =>
+      "The customer's worksheet agrees on all that it gives: {theirs.size} of {ours.size} lines.\n"
+    :not_on_our_sheet(label, stated) =>
+      "The customer's worksheet first disagrees at a tank that we didn't gauge.\n"
+        + "Line {stated.line} of their file has {label.text()} {stated.written}.\n"
+    :differs(index, stated) => difference(ours[index], index + 1, stated)
+      + left_out(customer.count_left_out(ours[..index], theirs))
+  }
+}
+
+fn difference(line: Line, number: Int, stated: customer.Stated) -> Text {
+  rows: List<List<Text>> = [
+    ["", "ours", line.printed()],
+    ["", "theirs", stated.written, "(line {stated.line} of their file)"],
+  ]
+
+  "The customer's worksheet first disagrees at line {number}, {line.label.text()}:\n"
+    + tabulate(rows, [:left, :left, :right])
+}
+
+fn left_out(count: Int) -> Text {
+  if count == 0 { return "" }
+  "It leaves out {count.with_noun("earlier line", "earlier lines")}, which couldn't be compared.\n"
 }
 
 // Empty cells at the end of a row would leave spaces after it.

@@ -19,6 +19,9 @@ expect_exit() {
 expect_exit 0 "$PROGRAM" tables.csv contract.csv readings.csv
 diff output.txt out
 
+expect_exit 1 "$PROGRAM" tables.csv contract.csv readings.csv --customer customer.csv
+grep -q 'first disagrees at line 10, opening 1P vcf' out
+
 sed s/5230/6001/ readings.csv > too_deep.csv
 expect_exit 2 "$PROGRAM" tables.csv contract.csv too_deep.csv
 grep -q 'depth 6001 is outside' err

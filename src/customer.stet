@@ -1,0 +1,77 @@
+// The customer's worksheet, and where it first parts from the barge's.
+import ./figure { Millionths }
+import ./form
+import ./input { Mistake }
+import ./item { Label }
+import ./sheet { Line }
+
+// `value` is none for a number with more digits than any figure of ours, as an unrounded cell of a
+// spreadsheet has. That's a disagreement to report, and not a mistake in the file.
+pub data Stated { written: Text, value: Millionths?, line: Int }
+
+pub type Worksheet = Map<Label, Stated>
+
+pub fn parse(text: Str) -> Worksheet {
+  var theirs = Map<Label, Stated>()
+  for entry in form.parse(text) {
+    if not (entry.written.to_float() is some(number) and number.is_finite()) {
+      fail entry.mistake("expected a number, but found \"{entry.written}\"")
+    }
+
+    value = Millionths.read(entry.written)
+    theirs[entry.label] = Stated { written: entry.written, value, line: entry.line }
+  }
+
+  if theirs.is_empty() {
+    fail Mistake { line: none, message: "there are no figures to compare" }
+  }
+
+  theirs
+}
+
+pub type Verdict = agrees | not_on_our_sheet(Label, Stated) | differs(index: Size, Stated)
+
+// A line that the customer leaves out is no disagreement.
+spec fn is_undisputed(line: Line, theirs: Worksheet) -> Bool {
+  if theirs.get(line.label) is some(stated) { stated.value == line.value }
+}
+
+spec fn has_label(ours: [Line], label: Label) -> Bool {
+  any line in ours { line.label == label }
+}
+
+// A tank that we didn't gauge comes first, since then the sheets differ before any arithmetic.
+pub fn compare(ours: [Line], theirs: Worksheet) -> Verdict {
+  claim match result {
+    :agrees => ours.all(line => is_undisputed(line, theirs))
+    :not_on_our_sheet(label, stated) => theirs.get(label) == stated and not has_label(ours, label)
+    :differs(index, stated) => index < ours.size
+      and theirs.get(ours[index].label) == stated
+      and stated.value != ours[index].value
+      and ours[..index].all(line => is_undisputed(line, theirs))
+  }
+
+  // No figure of theirs is passed over on the way to an agreement.
+  claim if result is :agrees {
+    every label, stated in theirs {
+      any line in ours { line.label == label and stated.value == line.value }
+    }
+  }
+
+  labels = Set.of(ours.map(line => line.label))
+  for label, stated in theirs {
+    if not labels.has(label) { return :not_on_our_sheet(label, stated) }
+  }
+
+  for index, line in ours {
+    if theirs.get(line.label) is some(stated) and stated.value != line.value {
+      return :differs(index, stated)
+    }
+  }
+
+  :agrees
+}
+
+pub fn count_left_out(ours: [Line], theirs: Worksheet) -> Int {
+  ours.count(line => not theirs.has(line.label))
+}
