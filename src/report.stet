@@ -39,6 +39,7 @@ fn note(line: Line) -> Text {
     some(:entry(entry)) => "table entry {show(entry)}, then rounded"
     some(:interpolated) => "interpolated"
     some(:no_table) => "no table"
+    some(:in_volume_table) => "the volume table allows for trim"
     none => ""
   }
 }

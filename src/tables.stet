@@ -3,9 +3,10 @@ import ./figure { Figure }
 import ./grid { Axis, Grid }
 import ./input { Mistake, Row, Section }
 
-// Each of these has a row for each depth. `volume` has one column, headed 0. `trim` and `list`
-// have a column for each tilt, and hold what to add to the depth.
-pub data TankTables { volume: Grid, trim: Grid?, list: Grid? }
+// Each table has a row for each depth. A trim or list table has a column for each tilt, and holds
+// what to add to the depth. `volume` has one column, headed 0, unless it has one for each trim.
+pub data TankTables { volume: Grid, trim: TrimTable, list: Grid? }
+pub type TrimTable = corrects_depth(Grid) | in_volume_table | missing
 
 // `vcf` has a row for each temperature, and a column for each density.
 pub data Tables { tanks: Map<Text, TankTables>, vcf: Grid }
@@ -18,7 +19,7 @@ pub table Kind | row_name: Str | column_name: Str {
 }
 
 pub fn parse(text: Str) -> Tables {
-  var grids = Map<(Kind, Text), Grid>()
+  var grids = Map<(Kind, Text), Grid>(), tanks_by_trim = Set<Text>()
   for section in input.sections(text) {
     (kind, tank) = parse_title(section)
     if grids.has((kind, tank)) {
@@ -26,6 +27,7 @@ pub fn parse(text: Str) -> Tables {
     }
 
     grids[(kind, tank)] = parse_grid(section, kind)
+    if kind is :volume and not is_plain_volume(section.rows[0]) { tanks_by_trim.add(tank) }
   }
 
   var tanks = Map<Text, TankTables>()
@@ -33,12 +35,22 @@ pub fn parse(text: Str) -> Tables {
     if kind is :vcf or tanks.has(tank) { continue }
     tanks[tank] = TankTables {
       volume: grids.get((:volume, tank)) else fail missing("volume {tank}"),
-      trim: grids.get((:trim, tank)),
+      trim: trim_table(tank, grids.get((:trim, tank)), tanks_by_trim.has(tank)),
       list: grids.get((:list, tank)),
     }
   }
 
   Tables { tanks, vcf: grids.get((:vcf, "")) else fail missing("vcf") }
+}
+
+fn trim_table(tank: Str, corrections: Grid?, is_volume_by_trim: Bool) -> TrimTable {
+  grid = corrections else return if is_volume_by_trim { :in_volume_table } else { :missing }
+  if is_volume_by_trim {
+    message = "[volume {tank}] has trim columns, so [trim {tank}] would correct for trim twice"
+    fail Mistake { line: none, message }
+  }
+
+  :corrects_depth(grid)
 }
 
 fn missing(title: Str) -> Mistake {
@@ -87,10 +99,12 @@ fn parse_grid(section: Section, kind: Kind) -> Grid {
   Grid { rows: headings, columns, entries }
 }
 
+fn is_plain_volume(header: Row) -> Bool { header.cells == ["depth", "volume"] }
+
 fn parse_columns(header: Row, kind: Kind) -> Axis {
-  if kind is :volume {
-    if header.cells != ["depth", "volume"] { fail header.mistake("expected depth,volume") }
-    return [0]
+  if kind is :volume and is_plain_volume(header) { return [0] }
+  if kind is :volume and header.cells[1..].all(cell => figure.read(cell) is none) {
+    fail header.mistake("expected depth,volume or else the word depth and each column's trim")
   }
 
   if header.cells[0] != kind.row_name or header.cells.size < 2 {

@@ -5,7 +5,7 @@ test "each table is filed under its tank" {
   expect barge.tanks.keys() == ["1P", "1S"]
   starboard = barge.tanks.get("1S") else panic("it's in the example")
   expect starboard.volume.look_up(2000, 0).entry == 182.79
-  expect starboard.trim?.columns == [-1, 0, 1, 2]
+  expect starboard.trim is :corrects_depth(trim) and trim.columns == [-1, 0, 1, 2]
   expect starboard.list?.entries == [[-20, 0, 22], [-26, 0, 26]]
   expect barge.vcf.look_up(50, 985).entry == 0.9758
 }
@@ -36,4 +36,14 @@ test "a blank entry isn't taken as 0" {
 
 test "the vcf table is required" {
   expect parse("") fails Mistake { message: "there's no [vcf] table", .. }
+}
+
+test "trim can't be corrected for twice" {
+  expect refusal("depth,volume", "depth,0")
+    == "0: [volume 1P] has trim columns, so [trim 1P] would correct for trim twice"
+}
+
+test "a volume table's header names both of its forms when it's neither" {
+  expect refusal("depth,volume", each("depth,m3", "depth"))
+    .starts_with("5: expected depth,volume or")
 }

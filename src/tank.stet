@@ -11,7 +11,7 @@ pub data Tilt { trim: Figure, list: Figure }
 pub data Dip { depth: Figure, temperature: Figure, density: Figure }
 
 // `entry` holds the table's own figure, as it was before the stage was rounded.
-pub type Source = entry(Figure) | interpolated | no_table
+pub type Source = entry(Figure) | interpolated | no_table | in_volume_table
 pub data LookedUp { value: Figure, source: Source }
 
 pub data Working {
@@ -88,8 +88,7 @@ fn read_table(terms: Contract, kind: Kind, grid: Grid, row: Figure, column: Figu
 }
 
 // A tank with no table for a tilt has only been calibrated level.
-fn correction(terms: Contract, kind: Kind, grid: Grid?, depth: Figure, tilt: Figure) -> LookedUp {
-  if grid is some(corrections) { return read_table(terms, kind, corrections, depth, tilt) }
+fn uncorrected(kind: Kind, tilt: Figure) -> LookedUp {
   if tilt != 0 { fail Refusal.no_table_for_tilt(kind, tilt) }
   LookedUp { value: 0, source: :no_table }
 }
@@ -110,11 +109,14 @@ pub spec fn is_worked_out(
   vcf = working.vcf.value
   standard = working.standard_volume
 
-  is_trim_right = if tank.trim is some(grid) {
-    is_read_from(grid, dip.depth, tilt.trim, terms.rounding(:trim_correction), trim)
-  } else {
-    tilt.trim == 0 and trim == 0
+  is_trim_right = match tank.trim {
+    :corrects_depth(grid) =>
+      is_read_from(grid, dip.depth, tilt.trim, terms.rounding(:trim_correction), trim)
+    :in_volume_table => trim == 0
+    :missing => tilt.trim == 0 and trim == 0
   }
+
+  volume_column: Figure = if tank.trim is :in_volume_table { tilt.trim } else { 0 }
 
   is_list_right = if tank.list is some(grid) {
     is_read_from(grid, dip.depth, tilt.list, terms.rounding(:list_correction), list)
@@ -126,7 +128,7 @@ pub spec fn is_worked_out(
     and is_list_right
     and terms.rounding(:corrected_depth)
       .gives(dip.depth.units + trim.units + list.units, 1, depth.units)
-    and is_read_from(tank.volume, depth, 0, terms.rounding(:observed_volume), volume)
+    and is_read_from(tank.volume, depth, volume_column, terms.rounding(:observed_volume), volume)
     and is_read_from(vcf_table, dip.temperature, dip.density, terms.rounding(:vcf), vcf)
     and terms.rounding(:standard_volume)
       .gives(volume.units * vcf.units, units_in_one, standard.units)
@@ -148,12 +150,22 @@ pub fn work_out(
   // This is what a density in kg/L looks like, and it would make the mass a thousandth of itself.
   if dip.density <= Weighing.in_air.buoyancy { fail Refusal.lighter_than_air(dip.density) }
 
-  trim_correction = correction(terms, :trim, tank.trim, dip.depth, tilt.trim)
-  list_correction = correction(terms, :list, tank.list, dip.depth, tilt.list)
+  trim_correction = match tank.trim {
+    :corrects_depth(grid) => read_table(terms, :trim, grid, dip.depth, tilt.trim)
+    :in_volume_table => LookedUp { value: 0, source: :in_volume_table }
+    :missing => uncorrected(:trim, tilt.trim)
+  }
+
+  list_correction = match tank.list {
+    some(grid) => read_table(terms, :list, grid, dip.depth, tilt.list)
+    none => uncorrected(:list, tilt.list)
+  }
+
   depth = dip.depth + trim_correction.value + list_correction.value
   corrected_depth = round(terms, :corrected_depth, Unrounded.of_units(depth.units))
 
-  observed_volume = read_table(terms, :volume, tank.volume, corrected_depth, 0)
+  volume_column: Figure = if tank.trim is :in_volume_table { tilt.trim } else { 0 }
+  observed_volume = read_table(terms, :volume, tank.volume, corrected_depth, volume_column)
   vcf = read_table(terms, :vcf, vcf_table, dip.temperature, dip.density)
   standard_volume =
     round(terms, :standard_volume, Unrounded.product(observed_volume.value, vcf.value))

@@ -74,3 +74,24 @@ test "a stage that reaches a million is refused" {
   barge = tables_text.replace("0.9759", "999999")
   expect port_tank(level, warm, barge_text: barge) fails Refusal.too_large(:standard_volume)
 }
+
+test "a volume table with trim columns is read at the trim, and refuses one beyond them" {
+  barge = "[volume 1P]\ndepth,0,2\n5000,480,470\n6000,580,566\n[vcf]\ntemperature,991.2\n45.5,0.98"
+  working = port_tank(Tilt { trim: 0.5, list: 0 }, warm, barge_text: barge)
+  expect working.corrected_depth == 5230
+  expect working.observed_volume.value == 500.27  // A quarter of the way from 503 to 492.08.
+  expect port_tank(Tilt { trim: -0.01, list: 0 }, warm, barge_text: barge) fails Refusal.outside(
+    :volume,
+    Outside { direction: :column, .. },
+  )
+}
+
+test "a tank with no trim in any table can only be gauged on an even keel" {
+  barge = "[volume 1P]\ndepth,volume\n5230,500\n[vcf]\ntemperature,991.2\n45.5,0.98"
+  expect port_tank(level, warm, barge_text: barge).standard_volume == 490
+  expect port_tank(
+    Tilt { trim: 0.01, list: 0 },
+    warm,
+    barge_text: barge,
+  ) fails Refusal.no_table_for_tilt(:trim, _)
+}
