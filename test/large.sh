@@ -1,0 +1,33 @@
+#!/bin/sh
+# Runs the built program, $PROGRAM, on far more than any barge has: tables with a row for every
+# millimetre, and then thousands of tanks.
+set -eu
+
+cp "$(dirname "$0")/../example/contract.csv" .
+
+# Each tank holds 0.01 m3 for each mm, of fuel that weighs a tonne for each m3, and gives 1,000 mm.
+deliver() {
+  awk -v tanks="$1" -v spacing="$2" 'BEGIN {
+    print "[vcf]\ntemperature,1000,1002\n10,1,1\n20,1,1"
+    for (tank = 1; tank <= tanks; tank++) {
+      print "[volume T" tank "]\ndepth,-1,0,1,2,3"
+      for (depth = 0; depth <= 10000; depth += spacing) {
+        v = depth / 100
+        print depth "," v "," v "," v "," v "," v
+      }
+    }
+  }' > tables.csv
+
+  awk -v tanks="$1" 'BEGIN {
+    for (closing = 0; closing <= 1; closing++) {
+      print (closing ? "[closing]" : "[opening]") "\ntrim,0.5\nlist,0\ntank,depth,temperature,density"
+      for (tank = 1; tank <= tanks; tank++) print "T" tank "," 4321 - 1000 * closing ",15,1001.1"
+    }
+  }' > readings.csv
+
+  "$PROGRAM" tables.csv contract.csv readings.csv --customer readings.csv > out
+  grep -Eq "delivered +$(($1 * 10))\.00  t" out
+}
+
+deliver 30 1
+deliver 5000 1000

@@ -1,0 +1,189 @@
+#!/usr/bin/env python3
+"""Compares the built program, $PROGRAM, with a slow model in exact fractions.
+
+Each case makes up a barge, a contract and readings. Every printed figure and step effect has to be
+the model's, and the program has to refuse just the cases that the model does.
+"""
+import copy
+import decimal
+import os
+import random
+import re
+import subprocess
+from fractions import Fraction
+
+decimal.getcontext().prec = 100
+MODES = ["up", "down", "ceiling", "floor", "half_up", "half_down", "half_even"]
+ROUNDING_STEPS = {
+    "trim_correction": ["0.1", "1"],
+    "list_correction": ["0.5", "1"],
+    "corrected_depth": ["0.1", "1", "5"],
+    "observed_volume": ["0.001", "0.01"],
+    "vcf": ["0.0001", "0.00001"],
+    "standard_volume": ["0.001", "0.1"],
+    "wcf": ["0.0001", "0.000001"],
+    "mass": ["0.001", "0.01"],
+    "total": ["0.001", "0.05", "1"],
+}
+READING_STEPS = {"trim": "0.05", "list": "0.1", "depth": "1", "temperature": "0.5", "density": "0.1"}
+
+
+class Refused(Exception):
+    pass
+
+
+def as_decimal(value):
+    return decimal.Decimal(value.numerator) / value.denominator
+
+
+def text(value):
+    return format(as_decimal(Fraction(value)), "f")
+
+
+def interpolate(points, x):
+    if x in points:
+        return points[x]
+    if not min(points) < x < max(points):
+        raise Refused
+    below, above = max(p for p in points if p < x), min(p for p in points if p > x)
+    return points[below] + (points[above] - points[below]) * (x - below) / (above - below)
+
+
+def look_up(table, row, column):
+    return interpolate({heading: interpolate(cells, column) for heading, cells in table.items()}, row)
+
+
+def work_out(tables, terms, readings):
+    """Returns the sheet, as a value for each label."""
+    sheet = {}
+
+    def stage(place, name, value):
+        step, mode = terms[name]
+        steps = as_decimal(Fraction(value) / step).to_integral_value("ROUND_" + mode.upper())
+        sheet[f"{place} {name}"] = int(steps) * step
+        return int(steps) * step
+
+    def reading(place, name):
+        sheet[f"{place} {name}"] = readings[f"{place} {name}"]
+        return readings[f"{place} {name}"]
+
+    for gauging in ["opening", "closing"]:
+        trim, heel = reading(gauging, "trim"), reading(gauging, "list")
+        total = 0
+        for tank in tank_names(tables):
+            at = f"{gauging} {tank}"
+            depth, temperature, density = [reading(at, n) for n in ["depth", "temperature", "density"]]
+            trim_table = tables.get(f"trim {tank}")
+            for_trim = stage(at, "trim_correction", look_up(trim_table, depth, trim) if trim_table else 0)
+            for_list = stage(at, "list_correction", look_up(tables[f"list {tank}"], depth, heel))
+            depth = stage(at, "corrected_depth", depth + for_trim + for_list)
+            volume = look_up(tables[f"volume {tank}"], depth, 0 if trim_table else trim)
+            volume = stage(at, "observed_volume", volume)
+            vcf = stage(at, "vcf", look_up(tables["vcf"], temperature, density))
+            standard = stage(at, "standard_volume", volume * vcf)
+            air = Fraction("0.0011") if terms["weigh"] == "in_air" else 0
+            total += stage(at, "mass", standard * stage(at, "wcf", density / 1000 - air))
+        stage(gauging, "total", total)
+    sheet["delivered"] = sheet["opening total"] - sheet["closing total"]
+    return sheet
+
+
+def effect(tables, terms, readings, label, sign):
+    moved = copy.copy(readings)
+    moved[label] += sign * Fraction(READING_STEPS[label.split()[-1]])
+    try:
+        return work_out(tables, terms, moved)["delivered"] - work_out(tables, terms, readings)["delivered"]
+    except Refused:
+        return "refused"
+
+
+def tank_names(tables):
+    return [title.split()[1] for title in tables if title.startswith("volume")]
+
+
+def make_up(rng):
+    def number(low, high, scale):
+        return Fraction(rng.randint(round(low * scale), round(high * scale)), scale)
+
+    def table(rows, columns, entry):
+        return {Fraction(row): {Fraction(column): entry(row) for column in columns} for row in rows}
+
+    # Readings often land on a heading, and now and then just outside the table.
+    def near(headings, scale):
+        if rng.random() < 0.02:
+            return rng.choice([headings[0] - Fraction(1, scale), headings[-1] + Fraction(1, scale)])
+        return Fraction(rng.choice(headings)) if rng.random() < 0.3 else number(headings[0], headings[-1], scale)
+
+    depths, trims, heels = [0, 700, 1000, 2500, 3100, 6000], [-1, 0, 2, 3], [-2, 0, 1]
+    temperatures, densities = [15, 30, 37, 60], [840, 900, 991]
+    tables = {"vcf": table(temperatures, densities, lambda _: number(0.96, 1, 100_000))}
+    for tank in ["1P", "1S", "2C"][: rng.randint(1, 3)]:
+        is_by_trim = rng.random() < 0.5
+        tables[f"volume {tank}"] = table(depths, trims if is_by_trim else [0], lambda d: number(d / 10, d / 10 + 9, 1000))
+        tables[f"list {tank}"] = table([0, 6000], heels, lambda _: number(-30, 30, 1))
+        if not is_by_trim:
+            tables[f"trim {tank}"] = table([0, 3000, 6000], trims, lambda _: number(-90, 90, 1))
+
+    terms = {name: (Fraction(rng.choice(steps)), rng.choice(MODES)) for name, steps in ROUNDING_STEPS.items()}
+    terms["weigh"] = rng.choice(["in_air", "in_vacuum"])
+    readings = {}
+    for gauging in ["opening", "closing"]:
+        readings[f"{gauging} trim"], readings[f"{gauging} list"] = near(trims, 20), near(heels, 10)
+        for tank in tank_names(tables):
+            readings[f"{gauging} {tank} depth"] = near(depths, 1)
+            readings[f"{gauging} {tank} temperature"] = near(temperatures, 2)
+            readings[f"{gauging} {tank} density"] = near(densities, 10)
+    return tables, terms, readings
+
+
+def run(tables, terms, readings):
+    with open("tables", "w") as file:
+        for title, rows in tables.items():
+            columns = [text(column) for column in next(iter(rows.values()))]
+            corner = "temperature" if title == "vcf" else "depth"
+            print(f"[{title}]\n{corner}", *(["volume"] if columns == ["0"] else columns), sep=",", file=file)
+            for heading, cells in rows.items():
+                print(*map(text, [heading, *cells.values()]), sep=",", file=file)
+    with open("contract", "w") as file:
+        print("weigh", terms["weigh"], sep=",", file=file)
+        for name in ROUNDING_STEPS:
+            print("round", name, text(terms[name][0]), terms[name][1], sep=",", file=file)
+        for name, step in READING_STEPS.items():
+            print("step", name, step, sep=",", file=file)
+    with open("readings", "w") as file:
+        for gauging in ["opening", "closing"]:
+            print(f"[{gauging}]\ntank,depth,temperature,density", file=file)
+            for name in ["trim", "list"]:
+                print(name, text(readings[f"{gauging} {name}"]), sep=",", file=file)
+            for tank in tank_names(tables):
+                cells = [readings[f"{gauging} {tank} {n}"] for n in ["depth", "temperature", "density"]]
+                print(tank, *map(text, cells), sep=",", file=file)
+    return subprocess.run([os.environ["PROGRAM"], "tables", "contract", "readings"], capture_output=True, encoding="utf-8")
+
+
+def cells_of(printed, skip):
+    return [re.split("  +", line.strip()) for line in printed.splitlines()[skip:] if line]
+
+
+def check(seed):
+    """Returns whether the case was worked out, rather than refused."""
+    case = make_up(random.Random(seed))
+    result = run(*case)
+    try:
+        expected = work_out(*case)
+    except Refused:
+        assert (result.returncode, result.stdout) == (2, ""), seed
+        assert "is outside" in result.stderr, (seed, result.stderr)
+        return False
+
+    assert result.returncode == 0, (seed, result.stderr)
+    sheet, effects = result.stdout.split("Change in the delivered mass")
+    assert [(row[1], Fraction(row[2])) for row in cells_of(sheet, 1)] == list(expected.items()), seed
+
+    printed = [[row[0]] + [c if c == "refused" else Fraction(c) for c in row[2:]] for row in cells_of(effects, 2)]
+    assert printed == [[label, effect(*case, label, -1), effect(*case, label, 1)] for label in case[2]], seed
+    return True
+
+
+worked_out = [check(seed) for seed in range(200)]
+assert worked_out.count(True) >= 50 and worked_out.count(False) >= 20, worked_out.count(True)
