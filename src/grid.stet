@@ -60,8 +60,14 @@ fn locate(axis: Axis, reading: Figure, direction: Direction) -> Position {
 
 fn Position.width(self) -> i128 { i128(@low_weight) + @high_weight }
 
+// An entry's units, or a weighted sum of two entries.
+type Blended = i128 where -max_blended <= it <= max_blended
+const max_blended: i128 = 4_000_000_000_000_000_000_000_000
+
 // The weighted sum of the two values, which is `width()` times the interpolated one.
-fn Position.blend(self, low: i128, high: i128) -> i128 { low * @low_weight + high * @high_weight }
+fn Position.blend(self, low: Blended, high: Blended) -> i128 {
+  low * @low_weight + high * @high_weight
+}
 
 // How far apart two headings are, and how far the reading is past the first. On a heading, it's no
 // way across a gap of 1.

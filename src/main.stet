@@ -1,4 +1,6 @@
 // barge TABLES CONTRACT READINGS [--customer FILE]
+must only panic explicitly
+
 import cli
 import io
 import system

@@ -63,6 +63,8 @@ fn change(tonnes: Millionths?, step: Step) -> Text {
 }
 
 pub fn comparison(verdict: Verdict, ours: [Line], theirs: Worksheet) -> Text {
+  proved require if verdict is :differs(index, _) { index < ours.size }
+
   match verdict {
     :agrees =>
       "The customer's worksheet agrees on all that it gives: {theirs.size} of {ours.size} lines.\n"

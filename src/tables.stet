@@ -119,6 +119,8 @@ fn parse_columns(header: Row, kind: Kind) -> Axis {
 
 // A volume that falls is a slip in copying the table, or a table of ullages.
 fn check_volumes(row: Row, volumes: [Figure], shallower: read List<Figure>?) {
+  proved require if shallower is some(before) { before.size == volumes.size }
+
   for column, volume in volumes {
     if volume < 0 { fail row.mistake("a volume can't be negative") }
     if shallower is some(before) and volume < before[column] {
