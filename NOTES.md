@@ -24,3 +24,28 @@
 6. The customer is never said to agree when a figure of theirs differs, and the line that's named
    is the first that does.
 7. The effect shown for a reading step is what I'd get by entering that reading and running again.
+
+## Other rules
+
+- Both tilt corrections are looked up at the depth as it was dipped.
+- The volume table is read at the corrected depth after that's rounded. If the corrected depth is
+  outside the table, it's refused, even for an empty tank. It isn't taken as zero or as full.
+- A tank with no table for trim, or for list, is refused unless that tilt is 0.
+- A tank can't have both a trim table and a volume table with trim columns.
+- Every tank in the readings has to be in both gaugings, and is printed in the order that it first
+  appears. A tank that's only in the tables is left out.
+- Readings are used as they're entered, and needn't be multiples of their steps.
+- A density of 1.1 or less is refused, since it's probably in kg/L.
+- A table is refused if it has a blank entry, a volume that's negative or falls as the depth rises,
+  or a volume correction factor that isn't above 0.
+- A stage or a total that reaches a million is refused.
+- A refusal prints no figures at all.
+- If the barge gained fuel, the delivered figure is negative, with a warning, and the exit code is 0.
+- If a stepped reading would be refused, its effect is shown as "refused", and the sheet stands.
+- The customer's figures are compared as numbers, with no tolerance, so 491.8 agrees with 491.800.
+  They may have any number of places.
+- A line that the customer leaves out is no disagreement, and the verdict says how much was
+  compared. A worksheet with no figures is refused.
+- A tank of the customer's that we didn't gauge is reported ahead of any line.
+- Tank names are matched exactly, including case. A tank can't be called tank, trim, list, total or
+  delivered, or have a name that reads as a comment or a heading.
