@@ -125,3 +125,26 @@ test "a reader that goes away ends the tool with 141" with scenarios {
     expect process.wait_for_exit(1m) == 141
   })
 }
+
+const bare_tables = "[volume T]\ndepth,volume\n0,0\n900,90.125\n[vcf]\ntemperature,990\n40,0.98"
+
+fn bare_readings(list: Str) -> Text {
+  gauging = "trim,0\nlist,{list}\ntank,depth,temperature,density\nT,900,40,990"
+  "[opening]\n{gauging}\n[closing]\n{gauging}"
+}
+
+test "a barge with no tilt tables is gauged level, and the sheet says where figures came from"
+    with scenarios {
+  with_example(() => {
+    write_file("tables", bare_tables)
+    write_file("readings", bare_readings("0"))
+    lines = run_command(command).stdout.lines().map(line => line.words().list().join(" "))
+    expect lines.has("7 opening T list_correction 0 no table")
+    expect lines.has("9 opening T observed_volume 90.125 m3 table entry")
+    expect lines.has("29 delivered 0.00 t")
+
+    write_file("readings", bare_readings("0.5"))
+    expect run_command(command)
+      == refused("opening T: list 0.5 isn't 0, and there's no [list T] table")
+  })
+}
