@@ -26,9 +26,15 @@ fn is_comment(text: Str) -> Bool { text == "#" or text.starts_with("# ") }
 pub fn rows(text: Str) -> List<Row> {
   var found = List<Row>()
   for index, content in text.trim_prefix("\u{feff}").lines() {
+    line = index + 1
+
+    // An editor shows a lone CR as the end of a line, so a comment would hide the row after it.
+    if content.trim().has('\r') {
+      fail Mistake { line, message: "a CR isn't followed by an LF" }
+    }
+
     // Each line is parsed alone, so that a comment needn't be valid CSV.
     if is_comment(content.trim()) { continue }
-    line = index + 1
     parsed = csv.rows(content, ',') catch e { fail Mistake { line, message: "{e.kind.message()}" } }
     written = parsed.first() else continue
     last = written.find_last_where(cell => not cell.is_blank()) else continue

@@ -8,6 +8,10 @@ test "broken CSV is refused with its line" {
   expect rows("a\n\"b") fails Mistake { line: some(2), .. }
 }
 
+test "a comment can't hide a row behind a lone CR" {
+  expect rows("a\n{each("# note", "#", "\"# note\"")}\rb") fails Mistake { line: some(2), .. }
+}
+
 test "rows are grouped under their headings" {
   expect sections("[ a b ],,\n1\n2\n[c]").map(section => (section.title, section.rows.size))
     == [("a b", 2), ("c", 0)]

@@ -118,6 +118,13 @@ test "an agreement says how much was compared" with scenarios {
   })
 }
 
+test "a figure that follows a comment and a lone CR isn't passed over" with scenarios {
+  with_example(() => {
+    expect compare_with("[opening]\ntrim,0.75\n# checked twice\rlist,9\n")
+      == refused("customer:3: a CR isn't followed by an LF")
+  })
+}
+
 test "a reader that goes away ends the tool with 141" with scenarios {
   with_example(() => {
     process = start_command(command)
