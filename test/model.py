@@ -2,8 +2,9 @@
 """Compares the built program, $PROGRAM, with a slow model in exact fractions.
 
 Each case makes up a barge, a contract and readings. Every printed figure and step effect has to be
-the model's, and the program has to refuse just the cases that the model does.
+the model's, and the program has to refuse just the cases that the model does, for the same reason.
 """
+import collections
 import copy
 import decimal
 import os
@@ -28,8 +29,13 @@ ROUNDING_STEPS = {
 READING_STEPS = {"trim": "0.05", "list": "0.1", "depth": "1", "temperature": "0.5", "density": "0.1"}
 
 
+# How often each kind of case came up, so that none can drop out of the draw unnoticed.
+seen = collections.Counter()
+
+
 class Refused(Exception):
-    pass
+    def __init__(self, kind, message):
+        self.kind, self.message = kind, message
 
 
 def as_decimal(value):
@@ -43,14 +49,32 @@ def text(value):
 def interpolate(points, x):
     if x in points:
         return points[x]
-    if not min(points) < x < max(points):
-        raise Refused
     below, above = max(p for p in points if p < x), min(p for p in points if p > x)
     return points[below] + (points[above] - points[below]) * (x - below) / (above - below)
 
 
-def look_up(table, row, column):
+def look_up(tables, title, at, **readings):
+    """`readings` names the row's reading, and then the column's."""
+    table = tables[title]
+    for (name, value), headings in zip(readings.items(), [table, table[min(table)]]):
+        low, high = min(headings), max(headings)
+        if not low <= value <= high:
+            where = f"the [{title}] table, which runs from {text(low)} to {text(high)}"
+            raise Refused(f"{name} outside", f"{at}: {name} {text(value)} is outside {where}")
+    row, column = readings.values()
     return interpolate({heading: interpolate(cells, column) for heading, cells in table.items()}, row)
+
+
+def tilt_correction(tables, tank, at, depth, name, tilt):
+    if f"{name} {tank}" in tables:
+        return look_up(tables, f"{name} {tank}", at, depth=depth, **{name: tilt})
+    if tilt != 0:
+        raise Refused(f"no {name} table", f"{at}: {name} {text(tilt)} isn't 0, and there's no [{name} {tank}] table")
+    return 0
+
+
+def has_trim_columns(tables, tank):
+    return list(tables[f"volume {tank}"][0]) != [0]
 
 
 def work_out(tables, terms, readings):
@@ -70,16 +94,17 @@ def work_out(tables, terms, readings):
     for gauging in ["opening", "closing"]:
         trim, heel = reading(gauging, "trim"), reading(gauging, "list")
         total = 0
-        for tank in tank_names(tables):
+        for tank in tank_names(readings):
             at = f"{gauging} {tank}"
             depth, temperature, density = [reading(at, n) for n in ["depth", "temperature", "density"]]
-            trim_table = tables.get(f"trim {tank}")
-            for_trim = stage(at, "trim_correction", look_up(trim_table, depth, trim) if trim_table else 0)
-            for_list = stage(at, "list_correction", look_up(tables[f"list {tank}"], depth, heel))
+            is_by_trim = has_trim_columns(tables, tank)
+            for_trim = 0 if is_by_trim else tilt_correction(tables, tank, at, depth, "trim", trim)
+            for_trim = stage(at, "trim_correction", for_trim)
+            for_list = stage(at, "list_correction", tilt_correction(tables, tank, at, depth, "list", heel))
             depth = stage(at, "corrected_depth", depth + for_trim + for_list)
-            volume = look_up(tables[f"volume {tank}"], depth, 0 if trim_table else trim)
+            volume = look_up(tables, f"volume {tank}", at, corrected_depth=depth, trim=trim if is_by_trim else 0)
             volume = stage(at, "observed_volume", volume)
-            vcf = stage(at, "vcf", look_up(tables["vcf"], temperature, density))
+            vcf = stage(at, "vcf", look_up(tables, "vcf", at, temperature=temperature, density=density))
             standard = stage(at, "standard_volume", volume * vcf)
             air = Fraction("0.0011") if terms["weigh"] == "in_air" else 0
             total += stage(at, "mass", standard * stage(at, "wcf", density / 1000 - air))
@@ -97,8 +122,8 @@ def effect(tables, terms, readings, label, sign):
         return "refused"
 
 
-def tank_names(tables):
-    return [title.split()[1] for title in tables if title.startswith("volume")]
+def tank_names(readings):
+    return [label.split()[1] for label in readings if label.startswith("opening") and label.endswith("depth")]
 
 
 def make_up(rng):
@@ -117,22 +142,32 @@ def make_up(rng):
     depths, trims, heels = [0, 700, 1000, 2500, 3100, 6000], [-1, 0, 2, 3], [-2, 0, 1]
     temperatures, densities = [15, 30, 37, 60], [840, 900, 991]
     tables = {"vcf": table(temperatures, densities, lambda _: number(0.96, 1, 100_000))}
-    for tank in ["1P", "1S", "2C"][: rng.randint(1, 3)]:
+    tanks = ["1P", "1S", "2C", "2P"]
+    for tank in tanks:
         is_by_trim = rng.random() < 0.5
         tables[f"volume {tank}"] = table(depths, trims if is_by_trim else [0], lambda d: number(d / 10, d / 10 + 9, 1000))
         tables[f"list {tank}"] = table([0, 6000], heels, lambda _: number(-30, 30, 1))
         if not is_by_trim:
             tables[f"trim {tank}"] = table([0, 3000, 6000], trims, lambda _: number(-90, 90, 1))
 
+    # The tanks are gauged in any order, and some are only in the tables.
+    gauged = rng.sample(tanks, rng.randint(1, 3))
     terms = {name: (Fraction(rng.choice(steps)), rng.choice(MODES)) for name, steps in ROUNDING_STEPS.items()}
     terms["weigh"] = rng.choice(["in_air", "in_vacuum"])
     readings = {}
     for gauging in ["opening", "closing"]:
         readings[f"{gauging} trim"], readings[f"{gauging} list"] = near(trims, 20), near(heels, 10)
-        for tank in tank_names(tables):
+        for tank in gauged:
             readings[f"{gauging} {tank} depth"] = near(depths, 1)
             readings[f"{gauging} {tank} temperature"] = near(temperatures, 2)
             readings[f"{gauging} {tank} density"] = near(densities, 10)
+
+    # Now and then a tank lacks a tilt table, and then the barge is usually level.
+    for name in ["trim", "list"]:
+        if rng.random() < 0.3 and tables.pop(f"{name} {rng.choice(gauged)}", None):
+            for gauging in ["opening", "closing"]:
+                if rng.random() < 0.85:
+                    readings[f"{gauging} {name}"] = Fraction(0)
     return tables, terms, readings
 
 
@@ -155,7 +190,7 @@ def run(tables, terms, readings):
             print(f"[{gauging}]\ntank,depth,temperature,density", file=file)
             for name in ["trim", "list"]:
                 print(name, text(readings[f"{gauging} {name}"]), sep=",", file=file)
-            for tank in tank_names(tables):
+            for tank in tank_names(readings):
                 cells = [readings[f"{gauging} {tank} {n}"] for n in ["depth", "temperature", "density"]]
                 print(tank, *map(text, cells), sep=",", file=file)
     return subprocess.run([os.environ["PROGRAM"], "tables", "contract", "readings"], capture_output=True, encoding="utf-8")
@@ -166,24 +201,32 @@ def cells_of(printed, skip):
 
 
 def check(seed):
-    """Returns whether the case was worked out, rather than refused."""
-    case = make_up(random.Random(seed))
+    case = tables, _, readings = make_up(random.Random(seed))
     result = run(*case)
     try:
         expected = work_out(*case)
-    except Refused:
+    except Refused as refused:
         assert (result.returncode, result.stdout) == (2, ""), seed
-        assert "is outside" in result.stderr, (seed, result.stderr)
-        return False
+        assert result.stderr == f"barge: {refused.message}\n", (seed, result.stderr, refused.message)
+        seen[refused.kind] += 1
+        return
 
     assert result.returncode == 0, (seed, result.stderr)
     sheet, effects = result.stdout.split("Change in the delivered mass")
     assert [(row[1], Fraction(row[2])) for row in cells_of(sheet, 1)] == list(expected.items()), seed
 
     printed = [[row[0]] + [c if c == "refused" else Fraction(c) for c in row[2:]] for row in cells_of(effects, 2)]
-    assert printed == [[label, effect(*case, label, -1), effect(*case, label, 1)] for label in case[2]], seed
-    return True
+    assert printed == [[label, effect(*case, label, -1), effect(*case, label, 1)] for label in readings], seed
+
+    seen["worked out"] += 1
+    tanks = tank_names(readings)
+    seen["level, with no trim table"] += any(f"trim {t}" not in tables and not has_trim_columns(tables, t) for t in tanks)
+    seen["level, with no list table"] += any(f"list {t}" not in tables for t in tanks)
 
 
-worked_out = [check(seed) for seed in range(200)]
-assert worked_out.count(True) >= 50 and worked_out.count(False) >= 20, worked_out.count(True)
+for seed in range(500):
+    check(seed)
+
+kinds = [f"{name} outside" for name in [*READING_STEPS, "corrected_depth"]]
+kinds += ["no trim table", "no list table", "level, with no trim table", "level, with no list table"]
+assert seen["worked out"] >= 200 and all(seen[kind] >= 5 for kind in kinds), seen
