@@ -3,8 +3,10 @@
 
 Each case makes up a barge, a contract and readings. Every printed figure and step effect has to be
 the model's, and the program has to refuse just the cases that the model does, for the same reason.
+A sheet that's worked out is then compared with made-up customers' worksheets.
 """
 import collections
+import contextlib
 import copy
 import decimal
 import os
@@ -27,7 +29,7 @@ ROUNDING_STEPS = {
     "total": ["0.001", "0.05", "1"],
 }
 READING_STEPS = {"trim": "0.05", "list": "0.1", "depth": "1", "temperature": "0.5", "density": "0.1"}
-
+EFFECTS_TITLE = "Change in the delivered mass"
 
 # How often each kind of case came up, so that none can drop out of the draw unnoticed.
 seen = collections.Counter()
@@ -113,11 +115,11 @@ def work_out(tables, terms, readings):
     return sheet
 
 
-def effect(tables, terms, readings, label, sign):
+def effect(tables, terms, readings, delivered, label, sign):
     moved = copy.copy(readings)
     moved[label] += sign * Fraction(READING_STEPS[label.split()[-1]])
     try:
-        return work_out(tables, terms, moved)["delivered"] - work_out(tables, terms, readings)["delivered"]
+        return work_out(tables, terms, moved)["delivered"] - delivered
     except Refused:
         return "refused"
 
@@ -171,7 +173,86 @@ def make_up(rng):
     return tables, terms, readings
 
 
-def run(tables, terms, readings):
+def make_up_customer(rng, case, ours):
+    """Returns the figures on a customer's worksheet, as a value for each label."""
+    tables, terms, readings = case
+    theirs = dict(ours)
+    if rng.random() < 0.3:  # They round one stage their own way, and carry that through.
+        own_terms = {**terms, rng.choice(list(ROUNDING_STEPS)): (Fraction("0.0002"), rng.choice(MODES))}
+        with contextlib.suppress(Refused):
+            theirs = work_out(tables, own_terms, readings)
+    for label in rng.sample(list(ours), rng.choice([0, 0, 1, 3])):  # They slip in copying a figure.
+        theirs[label] += rng.choice([-1, 1]) * Fraction(rng.choice(["1e-12", "0.000001", "0.01", "1", "1e20"]))
+    if rng.random() < 0.1:
+        theirs["delivered"] += Fraction("0.001")
+
+    share = rng.choice([0.03, 0.5, 1, 1])
+    theirs = {label: value for label, value in theirs.items() if rng.random() < share}
+    if rng.random() < 0.1:  # 2P is in the tables, whether or not it was gauged.
+        theirs.setdefault(f"{rng.choice(['opening', 'closing'])} {rng.choice(['2P', '1p', '9S'])} mass", Fraction(0))
+    return theirs
+
+
+def write_customer(rng, theirs):
+    """Writes the figures in any order and spelling. Returns each one's spelling and line, in order."""
+    def spell(value):
+        return rng.choice([text(value), f"{as_decimal(value):+.15f}", f"{text(value * 1000)}E-3"])
+
+    def shuffled(items):
+        return rng.sample(list(items), len(items))
+
+    places = collections.defaultdict(dict)
+    for label in shuffled(theirs):
+        *place, name = label.split()
+        places[tuple(place)][name] = label
+
+    rows, stated = [], {}
+    for section in shuffled(["opening", "closing", "delivery"]):
+        rows.append(f"[{section}]")
+        here = {place: labels for place, labels in places.items() if (place or ["delivery"])[0] == section}
+        columns = shuffled(sorted({name for place, labels in here.items() if len(place) == 2 for name in labels}))
+        if columns:
+            rows.append(",".join(["tank", *columns]))
+        for place, labels in here.items():
+            rows += rng.sample(["", ",,", "# checked, twice"], rng.randint(0, 2))
+            for names in [columns] if len(place) == 2 else [[name] for name in labels]:
+                cells = {name: spell(theirs[labels[name]]) for name in names if name in labels}
+                rows.append(",".join([place[1] if len(place) == 2 else names[0], *(cells.get(n, "") for n in names)]))
+                stated.update({labels[name]: (written, len(rows)) for name, written in cells.items()})
+
+    with open("customer", "w", newline=rng.choice(["\n", "\r\n"])) as file:
+        print(*rows, sep="\n", file=file)
+    return stated
+
+
+def judge(ours, printed, theirs, stated):
+    """Returns the kind of verdict, the exit code, and the verdict's words."""
+    for label, (written, line) in stated.items():
+        if label not in ours:
+            words = f"first disagrees at a tank that we didn't gauge. Line {line} of their file has {label} {written}."
+            return "a tank that we didn't gauge", 1, words
+
+    left_out = 0
+    for number, label in enumerate(ours, 1):
+        if label not in theirs:
+            left_out += 1
+        elif theirs[label] != ours[label]:
+            written, line = stated[label]
+            words = f"first disagrees at line {number}, {label}: ours {printed[label]} theirs {written} (line {line} of their file)"
+            if left_out:
+                words += f" It leaves out {left_out} earlier line{'s' * (left_out > 1)}, which couldn't be compared."
+            return f"differs at {label.split()[-1]}", 1, words
+
+    kind = "agrees in part" if left_out else "agrees in full"
+    return kind, 0, f"agrees on all that it gives: {len(theirs)} of {len(ours)} lines."
+
+
+def run(*options):
+    command = [os.environ["PROGRAM"], "tables", "contract", "readings", *options]
+    return subprocess.run(command, capture_output=True, encoding="utf-8")
+
+
+def write_case(tables, terms, readings):
     with open("tables", "w") as file:
         for title, rows in tables.items():
             columns = [text(column) for column in next(iter(rows.values()))]
@@ -193,16 +274,35 @@ def run(tables, terms, readings):
             for tank in tank_names(readings):
                 cells = [readings[f"{gauging} {tank} {n}"] for n in ["depth", "temperature", "density"]]
                 print(tank, *map(text, cells), sep=",", file=file)
-    return subprocess.run([os.environ["PROGRAM"], "tables", "contract", "readings"], capture_output=True, encoding="utf-8")
 
 
 def cells_of(printed, skip):
     return [re.split("  +", line.strip()) for line in printed.splitlines()[skip:] if line]
 
 
+def check_customer(seed, rng, case, ours, output):
+    theirs = make_up_customer(rng, case, ours)
+    stated = write_customer(rng, theirs)
+    result = run("--customer", "customer")
+    if not theirs:
+        refusal = (2, "", "barge: customer: there are no figures to compare\n")
+        assert (result.returncode, result.stdout, result.stderr) == refusal, seed
+        seen["no figures"] += 1
+        return
+
+    printed = {row[1]: row[2] for row in cells_of(output.split(EFFECTS_TITLE)[0], 1)}
+    kind, exit_code, words = judge(ours, printed, theirs, stated)
+    sheet, verdict = result.stdout.split("\nThe customer's worksheet ")
+    assert sheet == output, seed
+    assert (result.returncode, verdict.split(), result.stderr) == (exit_code, words.split(), ""), (seed, verdict, words)
+    seen[kind] += 1
+
+
 def check(seed):
-    case = tables, _, readings = make_up(random.Random(seed))
-    result = run(*case)
+    rng = random.Random(seed)
+    case = tables, _, readings = make_up(rng)
+    write_case(*case)
+    result = run()
     try:
         expected = work_out(*case)
     except Refused as refused:
@@ -212,11 +312,15 @@ def check(seed):
         return
 
     assert result.returncode == 0, (seed, result.stderr)
-    sheet, effects = result.stdout.split("Change in the delivered mass")
+    sheet, effects = result.stdout.split(EFFECTS_TITLE)
     assert [(row[1], Fraction(row[2])) for row in cells_of(sheet, 1)] == list(expected.items()), seed
 
     printed = [[row[0]] + [c if c == "refused" else Fraction(c) for c in row[2:]] for row in cells_of(effects, 2)]
-    assert printed == [[label, effect(*case, label, -1), effect(*case, label, 1)] for label in readings], seed
+    changes = [[label] + [effect(*case, expected["delivered"], label, sign) for sign in [-1, 1]] for label in readings]
+    assert printed == changes, seed
+
+    for _ in range(4):
+        check_customer(seed, rng, case, expected, result.stdout)
 
     seen["worked out"] += 1
     tanks = tank_names(readings)
@@ -229,4 +333,6 @@ for seed in range(500):
 
 kinds = [f"{name} outside" for name in [*READING_STEPS, "corrected_depth"]]
 kinds += ["no trim table", "no list table", "level, with no trim table", "level, with no list table"]
+kinds += [f"differs at {name}" for name in [*READING_STEPS, *ROUNDING_STEPS, "delivered"]]
+kinds += ["agrees in full", "agrees in part", "a tank that we didn't gauge", "no figures"]
 assert seen["worked out"] >= 200 and all(seen[kind] >= 5 for kind in kinds), seen
