@@ -13,6 +13,12 @@ pub data GaugedTank { name: Text, dip: Dip, working: Working }
 pub data Gauged { tilt: Tilt, tanks: List<GaugedTank>, total: Figure }
 pub data Delivery { opening: Gauged, closing: Gauged }
 
+pub spec fn Gauged.has_distinct_tanks(self) -> Bool {
+  every j in 0..@tanks.size {
+    every i in 0..j { @tanks[i].name != @tanks[j].name }
+  }
+}
+
 pub type Refusal =
   | unknown_tank(Gauging, Text)
   | in_tank(Gauging, Text, tank.Refusal)
