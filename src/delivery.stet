@@ -48,6 +48,11 @@ pub fn gauge_tank(
   given: TankDip,
 ) -> GaugedTank {
   claim if succeeds { is_gauged_tank(result, terms, barge, tilt, given) }
+  claim every right: GaugedTank {
+    if is_gauged_tank(right, terms, barge, tilt, given) {
+      succeeds and result.working.mass == right.working.mass
+    }
+  }
 
   own_tables = barge.tanks.get(given.name) else fail Refusal.unknown_tank(gauging, given.name)
   working = tank.work_out(terms, own_tables, barge.vcf, tilt, given.dip) catch why {
@@ -84,15 +89,37 @@ pub spec fn is_gauged(
 
 pub fn gauge(terms: Contract, barge: Tables, gauging: Gauging, given: GaugingReadings) -> Gauged {
   claim if succeeds { is_gauged(result, terms, barge, given) }
+  claim every right: Gauged {
+    if is_gauged(right, terms, barge, given) { succeeds and result.total == right.total }
+  }
 
   tanks = given.tanks.map(one => gauge_tank(terms, barge, gauging, given.tilt, one))
+  prove every right: Gauged {
+    if is_gauged(right, terms, barge, given) {
+      right.tanks.sum(one => one.working.mass.units) == tanks.sum(one => one.working.mass.units)
+    }
+  } by {
+    prove every i in 0..tanks.size { right.tanks[i].working.mass == tanks[i].working.mass }
+  }
+
   Gauged { tilt: given.tilt, total: round_total(terms, gauging, mass_units(tanks)), tanks }
 }
 
+pub spec fn is_delivery(worked: Delivery, terms: Contract, barge: Tables, given: Readings) -> Bool {
+  is_gauged(worked.opening, terms, barge, given.opening)
+    and is_gauged(worked.closing, terms, barge, given.closing)
+}
+
 pub fn work_out(terms: Contract, barge: Tables, readings: Readings) -> Delivery {
-  claim if succeeds {
-    is_gauged(result.opening, terms, barge, readings.opening)
-      and is_gauged(result.closing, terms, barge, readings.closing)
+  claim if succeeds { is_delivery(result, terms, barge, readings) }
+
+  // A delivery that can be worked out by the rules is never refused, and has only one right answer.
+  claim every right: Delivery {
+    if is_delivery(right, terms, barge, readings) {
+      succeeds
+        and result.opening.total == right.opening.total
+        and result.closing.total == right.closing.total
+    }
   }
 
   // Nobody is billed for fuel that rounding made up: if no reading moved, nothing was delivered.

@@ -64,6 +64,11 @@ pub spec fn Rounding.gives(self, numerator: Int, denominator: Int, units: Int) -
 pub fn Rounding.apply(self, value: Unrounded) -> Figure? {
   claim if result is some(rounded) { @gives(value.numerator, value.denominator, rounded.units) }
 
+  // Only one figure is the right rounding, and it's never refused.
+  claim every rounded: Figure {
+    if @gives(value.numerator, value.denominator, rounded.units) { result == rounded }
+  }
+
   // A value that needs no rounding is left alone, whatever the mode.
   claim every exact: Figure {
     if value.numerator == exact.units * value.denominator and exact.units % @step.units == 0 {

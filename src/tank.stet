@@ -38,6 +38,12 @@ pub fn round(terms: Contract, stage: Stage, value: Unrounded) -> Figure {
     terms.rounding(stage).gives(value.numerator, value.denominator, result.units)
   }
 
+  claim every right: Figure {
+    if terms.rounding(stage).gives(value.numerator, value.denominator, right.units) {
+      succeeds and result == right
+    }
+  }
+
   terms.rounding(stage).apply(value) else fail Refusal.too_large(stage)
 }
 
@@ -67,6 +73,12 @@ fn read_table(terms: Contract, kind: Kind, grid: Grid, row: Figure, column: Figu
     is_read_from(grid, row, column, terms.rounding(stage_of(kind)), result.value)
   }
 
+  claim every right: Figure {
+    if is_read_from(grid, row, column, terms.rounding(stage_of(kind)), right) {
+      succeeds and result.value == right
+    }
+  }
+
   // An entry reaches the sheet unchanged, unless it has digits that the contract rounds away.
   claim every i in 0..grid.rows.size {
     every j in 0..grid.columns.size {
@@ -93,7 +105,8 @@ fn uncorrected(kind: Kind, tilt: Figure) -> LookedUp {
   LookedUp { value: 0, source: :no_table }
 }
 
-// Whether each figure in `working` follows from the rounded figures before it.
+// Whether the readings are valid, and each figure in `working` follows from the rounded figures
+// before it.
 pub spec fn is_worked_out(
   working: Working,
   terms: Contract,
@@ -124,7 +137,10 @@ pub spec fn is_worked_out(
     tilt.list == 0 and list == 0
   }
 
-  is_trim_right
+  buoyancy: Figure = if terms.weighing is :in_air { 1.1 } else { 0 }
+
+  dip.density > 1.1
+    and is_trim_right
     and is_list_right
     and terms.rounding(:corrected_depth)
       .gives(dip.depth.units + trim.units + list.units, 1, depth.units)
@@ -132,8 +148,7 @@ pub spec fn is_worked_out(
     and is_read_from(vcf_table, dip.temperature, dip.density, terms.rounding(:vcf), vcf)
     and terms.rounding(:standard_volume)
       .gives(volume.units * vcf.units, units_in_one, standard.units)
-    and terms.rounding(:wcf)
-      .gives(dip.density.units - terms.weighing.buoyancy.units, 1000, working.wcf.units)
+    and terms.rounding(:wcf).gives(dip.density.units - buoyancy.units, 1000, working.wcf.units)
     and terms.rounding(:mass)
       .gives(standard.units * working.wcf.units, units_in_one, working.mass.units)
 }
@@ -146,6 +161,13 @@ pub fn work_out(
   dip: Dip,
 ) -> Working {
   claim if succeeds { is_worked_out(result, terms, tank, vcf_table, tilt, dip) }
+
+  // A tank that can be worked out by the rules is never refused, and has only one right mass.
+  claim every right: Working {
+    if is_worked_out(right, terms, tank, vcf_table, tilt, dip) {
+      succeeds and result.mass == right.mass
+    }
+  }
 
   // This is what a density in kg/L looks like, and it would make the mass a thousandth of itself.
   if dip.density <= Weighing.in_air.buoyancy { fail Refusal.lighter_than_air(dip.density) }
