@@ -102,6 +102,10 @@ pub spec fn Grid.interpolates(
   value.denominator == height * width and value.numerator == along_line(upper, lower, down, height)
 }
 
+pub spec fn is_within(value: Unrounded, least: Figure, most: Figure) -> Bool {
+  least.units * value.denominator <= value.numerator <= most.units * value.denominator
+}
+
 pub fn Grid.look_up(self, row: Figure, column: Figure) -> Found {
   // A reading outside the table is refused, and no other is.
   claim succeeds == (covers(@rows, row) and covers(@columns, column))
@@ -125,14 +129,27 @@ pub fn Grid.look_up(self, row: Figure, column: Figure) -> Found {
     }
   }
 
+  // The answer is never beyond the entries around it, whatever the rest of the table holds.
+  claim every top: Int, bottom: Int, left: Int, right: Int, least: Figure, most: Figure {
+    if brackets(@rows, row, top, bottom)
+        and brackets(@columns, column, left, right)
+        and least <= @entries[top][left] <= most
+        and least <= @entries[top][right] <= most
+        and least <= @entries[bottom][left] <= most
+        and least <= @entries[bottom][right] <= most {
+      succeeds and is_within(result.value, least, most)
+    }
+  }
+
+  // Nothing else is passed off as an entry.
+  claim if succeeds and result.entry is not none { @rows.has(row) and @columns.has(column) }
+
   // The answer is never beyond what the table holds.
   claim every least: Figure, most: Figure {
     if succeeds and every entries in @entries {
       every entry in entries { least <= entry <= most }
     } {
-      least.units * result.value.denominator
-        <= result.value.numerator
-        <= most.units * result.value.denominator
+      is_within(result.value, least, most)
     }
   }
 
