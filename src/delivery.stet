@@ -13,6 +13,14 @@ pub data GaugedTank { name: Text, dip: Dip, working: Working }
 pub data Gauged { tilt: Tilt, tanks: List<GaugedTank>, total: Figure }
 pub data Delivery { opening: Gauged, closing: Gauged }
 
+pub fn Readings.at(self, gauging: Gauging) -> read GaugingReadings {
+  if gauging == :opening { @opening } else { @closing }
+}
+
+pub fn Delivery.at(self, gauging: Gauging) -> read Gauged {
+  if gauging == :opening { @opening } else { @closing }
+}
+
 pub spec fn Gauged.has_distinct_tanks(self) -> Bool {
   every j in 0..@tanks.size {
     every i in 0..j { @tanks[i].name != @tanks[j].name }
@@ -70,7 +78,37 @@ pub fn round_total(terms: Contract, gauging: Gauging, units: i128) -> Figure {
   terms.rounding(:total).apply(Unrounded.of_units(units)) else fail Refusal.total_too_large(gauging)
 }
 
-// Whether every tank that was dipped is worked out once, and the total is their rounded sum.
+// Whether every tank that was dipped is worked out once.
+pub spec fn are_gauged_tanks(
+  tanks: [GaugedTank],
+  terms: Contract,
+  barge: Tables,
+  given: GaugingReadings,
+) -> Bool {
+  tanks.size == given.tanks.size and every i in 0..given.tanks.size {
+    is_gauged_tank(tanks[i], terms, barge, given.tilt, given.tanks[i])
+  }
+}
+
+// The same readings can't be worked out to two different sums.
+pub proof fn masses_are_unique(
+  a: [GaugedTank],
+  b: [GaugedTank],
+  terms: Contract,
+  barge: Tables,
+  given: GaugingReadings,
+) {
+  require are_gauged_tanks(a, terms, barge, given), are_gauged_tanks(b, terms, barge, given)
+  claim a.sum(one => one.working.mass.units) == b.sum(one => one.working.mass.units)
+
+  prove every i in 0..a.size { a[i].working.mass == b[i].working.mass } by {
+    prove gauge_tank(terms, barge, :opening, given.tilt, given.tanks[i]) returns one
+      and one.working.mass == a[i].working.mass
+      and one.working.mass == b[i].working.mass
+  }
+}
+
+// Whether every tank is worked out, and the total is their rounded sum.
 pub spec fn is_gauged(
   gauged: Gauged,
   terms: Contract,
@@ -80,11 +118,8 @@ pub spec fn is_gauged(
   masses = gauged.tanks.sum(one => one.working.mass.units)
 
   gauged.tilt == given.tilt
-    and gauged.tanks.size == given.tanks.size
+    and are_gauged_tanks(gauged.tanks, terms, barge, given)
     and terms.rounding(:total).gives(masses, 1, gauged.total.units)
-    and every i in 0..given.tanks.size {
-      is_gauged_tank(gauged.tanks[i], terms, barge, given.tilt, given.tanks[i])
-    }
 }
 
 pub fn gauge(terms: Contract, barge: Tables, gauging: Gauging, given: GaugingReadings) -> Gauged {
@@ -99,7 +134,7 @@ pub fn gauge(terms: Contract, barge: Tables, gauging: Gauging, given: GaugingRea
       right.tanks.sum(one => one.working.mass.units) == tanks.sum(one => one.working.mass.units)
     }
   } by {
-    prove every i in 0..tanks.size { right.tanks[i].working.mass == tanks[i].working.mass }
+    masses_are_unique(right.tanks, tanks, terms, barge, given)
   }
 
   Gauged { tilt: given.tilt, total: round_total(terms, gauging, mass_units(tanks)), tanks }

@@ -1,8 +1,9 @@
 // How far the delivered mass would move if one reading were one step lower or higher.
 import ./contract { Contract }
-import ./delivery { Delivery, Gauged, GaugingReadings, TankDip }
+import ./delivery { Delivery, Gauged, GaugingReadings, Readings, TankDip, is_delivery }
 import ./figure { Figure, Millionths, Step }
 import ./item { Gauging, Label, Reading }
+import ./rerun { Run, cell_at, effect_count, with_dip, with_tilt }
 import ./tables { Tables }
 import ./tank { Dip, Tilt }
 
@@ -10,44 +11,93 @@ import ./tank { Dip, Tilt }
 // be refused, as it is past the edge of a table.
 pub data Effect { label: Label, step: Step, lower: Millionths?, higher: Millionths? }
 
-// Returns an effect for each reading, in the sheet's order.
-pub fn of_each_reading(terms: Contract, barge: Tables, worked: Delivery) -> List<Effect> {
-  Trial.new(terms, barge, :opening, worked.opening).effects()
-    + Trial.new(terms, barge, :closing, worked.closing).effects()
+pub fn of_each_reading(
+  terms: Contract,
+  barge: Tables,
+  readings: Readings,
+  worked: Delivery,
+) -> List<Effect> {
+  proved require is_delivery(worked, terms, barge, readings)
+  claim Run { terms, barge, readings, worked }.has_effects(result)
+
+  Trial.new(terms, barge, readings, worked, :opening).effects()
+    + Trial.new(terms, barge, readings, worked, :closing).effects()
 }
 
 // One gauging, to be worked out again with a reading moved.
 type Trial {
   terms: read Contract,
   barge: read Tables,
+  readings: read Readings,
+  worked: read Delivery,
   gauging: Gauging,
-  gauged: read Gauged,
   mass_units: i128,
 }
+  claim is_delivery(@worked, @terms, @barge, @readings)
+  claim @mass_units == @worked.at(@gauging).tanks.sum(one => one.working.mass.units)
 
-fn Trial.new(terms: Contract, barge: Tables, gauging: Gauging, gauged: Gauged) -> Trial {
-  Trial { terms, barge, gauging, gauged, mass_units: delivery.mass_units(gauged.tanks) }
+fn Trial.new(
+  terms: Contract,
+  barge: Tables,
+  readings: Readings,
+  worked: Delivery,
+  gauging: Gauging,
+) -> Trial {
+  proved require is_delivery(worked, terms, barge, readings)
+
+  mass_units = delivery.mass_units(worked.at(gauging).tanks)
+  Trial { terms, barge, readings, worked, gauging, mass_units }
+}
+
+fn Trial.given(self) -> read GaugingReadings { @readings.at(@gauging) }
+
+fn Trial.gauged(self) -> read Gauged { @worked.at(@gauging) }
+
+spec fn Trial.run(self) -> Run {
+  Run { terms: @terms, barge: @barge, readings: @readings, worked: @worked }
 }
 
 fn Trial.effects(self) -> List<Effect> {
-  tilt = @gauged.tilt
-  var found: List<Effect> = [
-    @effect(none, :trim, tilt.trim, trim => @total_at(Tilt { ..tilt, trim })),
-    @effect(none, :list, tilt.list, list => @total_at(Tilt { ..tilt, list })),
-  ]
+  claim result.size == effect_count(@given())
+  claim every i, effect in result { @run().has_effect(cell_at(@gauging, i), effect) }
 
-  for one in @gauged.tanks {
-    dip = one.dip
-    found.append([
-      @effect(one.name, :depth, dip.depth, depth => @total_with(one, Dip { ..dip, depth })),
-      @effect(one.name, :temperature, dip.temperature, temperature => {
-        @total_with(one, Dip { ..dip, temperature })
-      }),
-      @effect(one.name, :density, dip.density, density => @total_with(one, Dip { ..dip, density })),
-    ])
+  var found = @tilt_effects()
+  for tank in 0..@given().tanks.size {
+    invariant found.size == 2 + 3 * tank
+    invariant every i, effect in found { @run().has_effect(cell_at(@gauging, i), effect) }
+
+    found.append(@tank_effects(tank))
   }
 
   found
+}
+
+fn Trial.tilt_effects(self) -> List<Effect> {
+  claim result.size == 2
+  claim every i, effect in result { @run().has_effect(cell_at(@gauging, i), effect) }
+
+  tilt = @given().tilt
+  [
+    @effect(none, :trim, tilt.trim, trim => @change_at(Tilt { ..tilt, trim })),
+    @effect(none, :list, tilt.list, list => @change_at(Tilt { ..tilt, list })),
+  ]
+}
+
+fn Trial.tank_effects(self, tank: Size) -> List<Effect> {
+  proved require tank < @given().tanks.size
+  claim result.size == 3
+  claim every i, effect in result {
+    @run().has_effect(cell_at(@gauging, 2 + 3 * tank + i), effect)
+  }
+
+  TankDip { name, dip } = @given().tanks[tank]
+  [
+    @effect(name, :depth, dip.depth, depth => @change_with(tank, Dip { ..dip, depth })),
+    @effect(name, :temperature, dip.temperature, temperature => {
+      @change_with(tank, Dip { ..dip, temperature })
+    }),
+    @effect(name, :density, dip.density, density => @change_with(tank, Dip { ..dip, density })),
+  ]
 }
 
 fn Trial.effect(
@@ -55,38 +105,46 @@ fn Trial.effect(
   tank: Str?,
   reading: Reading,
   value: Figure,
-  total_for: fn(Figure) -> Figure fails delivery.Refusal,
+  change_for: fn(Figure) -> Millionths?,
 ) -> Effect {
   step = @terms.step(reading)
   Effect {
     label: Label { gauging: @gauging, tank, item: :reading(reading) },
     step,
-    lower: @change(value - step, total_for),
-    higher: @change(value + step, total_for),
+    lower: if Figure.of(value - step) is some(lower) { change_for(lower) } else { none },
+    higher: if Figure.of(value + step) is some(higher) { change_for(higher) } else { none },
   }
 }
 
-fn Trial.change(
-  self,
-  stepped: Millionths,
-  total_for: fn(Figure) -> Figure fails delivery.Refusal,
-) -> Millionths? {
-  total = total_for(try Figure.of(stepped)) catch _ { return none }
-  match @gauging {
-    :opening => total - @gauged.total
-    :closing => @gauged.total - total
-  }
-}
+fn Trial.change_at(self, tilt: Tilt) -> Millionths? {
+  claim @run().changes_by(with_tilt(@readings, @gauging, tilt), result)
 
-fn Trial.total_at(self, tilt: Tilt) -> Figure {
-  tanks = @gauged.tanks.map(one => TankDip { name: one.name, dip: one.dip })
-  delivery.gauge(@terms, @barge, @gauging, GaugingReadings { tilt, tanks }).total
+  given = GaugingReadings { ..@given(), tilt }
+  again = delivery.gauge(@terms, @barge, @gauging, given) catch _ { return none }
+  @change_to(again.total)
 }
 
 // The other tanks' masses stay as they are, so only this one is worked out again.
-fn Trial.total_with(self, original: delivery.GaugedTank, dip: Dip) -> Figure {
+fn Trial.change_with(self, tank: Size, dip: Dip) -> Millionths? {
+  proved require tank < @given().tanks.size
+  claim @run().changes_by(with_dip(@readings, @gauging, tank, dip), result)
+
+  original = @gauged().tanks[tank]
   given = TankDip { name: original.name, dip }
-  changed = delivery.gauge_tank(@terms, @barge, @gauging, @gauged.tilt, given)
+  changed = delivery.gauge_tank(@terms, @barge, @gauging, @given().tilt, given) catch _ {
+    return none
+  }
+
   units = @mass_units - original.working.mass.units + changed.working.mass.units
-  delivery.round_total(@terms, @gauging, units)
+  proof @run().one_tank_is_enough(@gauging, tank, changed, units)
+  total = delivery.round_total(@terms, @gauging, units) catch _ { return none }
+  @change_to(total)
+}
+
+// How far the delivered mass moves if this gauging's total becomes `total`.
+fn Trial.change_to(self, total: Figure) -> Millionths {
+  match @gauging {
+    :opening => total - @gauged().total
+    :closing => @gauged().total - total
+  }
 }

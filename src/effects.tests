@@ -1,4 +1,3 @@
-import ./delivery { Readings }
 import ./readings
 import ./samples { contract_text, readings_text, tables_text }
 
@@ -44,7 +43,7 @@ test "each effect is what running again with that reading gives" (
     readings_text.replace("1412,44,", "{depth},{temperature},").replace("0.75", "{trim}")
   )
 
-  found = of_each_reading(terms, barge, delivery.work_out(terms, barge, given))
+  found = of_each_reading(terms, barge, given, delivery.work_out(terms, barge, given))
   expect Set.of(found.map(effect => effect.label)).size == 16
   for effect in found {
     lower = moved(given, effect.label, -effect.step)
@@ -52,4 +51,23 @@ test "each effect is what running again with that reading gives" (
     expect effect.lower == change_by_running_again(terms, barge, given, lower)
     expect effect.higher == change_by_running_again(terms, barge, given, higher)
   }
+}
+
+// The effect of a step in the opening depth of a tank that holds a tonne for each unit of depth,
+// beside another that holds `other` tonnes.
+fn depth_effect(depth: Figure, other: Figure) -> (Millionths?, Millionths?) {
+  volumes = "depth,volume\n0,0\n999999.5,999999.5"
+  barge =
+    tables.parse("[volume A]\n{volumes}\n[volume B]\n{volumes}\n[vcf]\ntemperature,1001.1\n15,1")
+  terms = contract.parse(contract_text)
+  dips = "trim,0\nlist,0\ntank,depth,temperature,density\nA,{depth},15,1001.1\nB,{other},15,1001.1"
+  given = readings.parse("[opening]\n{dips}\n[closing]\n{dips}")
+  effect = of_each_reading(terms, barge, given, delivery.work_out(terms, barge, given))[2]
+  (effect.lower, effect.higher)
+}
+
+test "a step is refused if it takes the reading or the total to a million" {
+  expect depth_effect(500_000, 499_998) == (some(-1), some(1))
+  expect depth_effect(500_000, 499_999) == (some(-1), none)
+  expect depth_effect(999_999, 0) == (some(-1), none)
 }

@@ -51,7 +51,7 @@ fn run(options: Options) -> Outcome {
   }
 
   ours = sheet.lines(terms, worked)
-  step_effects = effects.of_each_reading(terms, barge, worked)
+  step_effects = effects.of_each_reading(terms, barge, given, worked)
   output =
     report.worksheet(ours) + "\n" + report.step_effects(step_effects, terms.rounding(:total).step)
 
