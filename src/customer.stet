@@ -12,6 +12,14 @@ pub data Stated { written: Text, value: Millionths?, line: Int }
 pub type Worksheet = Map<Label, Stated>
 
 pub fn parse(text: Str) -> Worksheet {
+  // Every figure on their form is kept for the comparison, and there's at least one.
+  claim if succeeds { not result.is_empty() }
+  claim if succeeds and form.parse(text) returns entries {
+    every entry in entries {
+      result.get(entry.label) is some(stated) and stated.value == Millionths.read(entry.written)
+    }
+  }
+
   var theirs = Map<Label, Stated>()
   for entry in form.parse(text) {
     if not (entry.written.to_float() is some(number) and number.is_finite()) {

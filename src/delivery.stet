@@ -21,11 +21,7 @@ pub fn Delivery.at(self, gauging: Gauging) -> read Gauged {
   if gauging == :opening { @opening } else { @closing }
 }
 
-pub spec fn Gauged.has_distinct_tanks(self) -> Bool {
-  every j in 0..@tanks.size {
-    every i in 0..j { @tanks[i].name != @tanks[j].name }
-  }
-}
+pub spec fn Gauged.has_distinct_tanks(self) -> Bool { @tanks.all_distinct(one => one.name) }
 
 pub type Refusal =
   | unknown_tank(Gauging, Text)

@@ -7,8 +7,10 @@ pub data Entry { label: Label, written: Text, line: Int }
 
 pub fn Entry.mistake(self, message: Str) -> Mistake { Mistake { line: @line, message } }
 
-// Returns each figure that's filled in. No two have the same label.
+// Returns each figure that's filled in.
 pub fn parse(text: Str) -> List<Entry> {
+  claim if succeeds { result.all_distinct(entry => entry.label) }
+
   entries = input.sections(text).flat_map(section => parse_section(section))
 
   var seen = Set<Label>()

@@ -6,9 +6,29 @@ import ./input { Mistake }
 import ./item { Gauging, Label, Reading }
 import ./tank { Dip, Tilt }
 
+spec fn names_of(given: GaugingReadings) -> [Text] { given.tanks.map(one => one.name) }
+
 pub fn parse(text: Str) -> Readings {
+  // No tank is counted twice, or gauged only once.
+  claim if succeeds {
+    result.opening.tanks.all_distinct(one => one.name)
+      and names_of(result.closing) == names_of(result.opening)
+  }
+
+  // No tank on the form is left out.
+  claim if succeeds and form.parse(text) returns entries {
+    every entry in entries {
+      if entry.label.tank is some(name) { names_of(result.opening).has(name) }
+    }
+  }
+
   var values = Map<Label, Figure>(), tanks = Set<Text>()
-  for entry in form.parse(text) {
+  written = form.parse(text)
+  for done, entry in written {
+    invariant every before in written[..done] {
+      if before.label.tank is some(name) { tanks.has(name) }
+    }
+
     if entry.label.item is not :reading(_) {
       fail entry.mistake("{entry.label.text()} is worked out, so it can't be entered")
     }
@@ -25,6 +45,8 @@ pub fn parse(text: Str) -> Readings {
 }
 
 fn gather(values: Map<Label, Figure>, gauging: Gauging, tanks: [Text]) -> GaugingReadings {
+  claim if succeeds { names_of(result) == tanks }
+
   GaugingReadings {
     tilt: Tilt {
       trim: required(values, gauging, none, :trim),

@@ -99,18 +99,12 @@ pub spec fn is_sheet_of(sheet: [Line], delivery: Delivery) -> Bool {
     }
 }
 
-pub spec fn has_distinct_labels(sheet: [Line]) -> Bool {
-  every j in 0..sheet.size {
-    every i in 0..j { sheet[i].label != sheet[j].label }
-  }
-}
-
 pub fn lines(terms: Contract, delivery: Delivery) -> List<Line> {
   claim is_sheet_of(result, delivery)
 
   // A customer's figure is never held against two of ours.
   claim if delivery.opening.has_distinct_tanks() and delivery.closing.has_distinct_tanks() {
-    has_distinct_labels(result)
+    result.all_distinct(line => line.label)
   }
 
   // The sheet shows both totals, and it ends with their difference as the delivered figure.
