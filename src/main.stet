@@ -43,6 +43,37 @@ fn load<T: Owned>(file: cli.File, parse: fn(Str) -> T fails Mistake) -> T {
 
 // Returns all that's to be printed, so that a refusal never follows part of a sheet.
 fn run(options: Options) -> Outcome {
+  // What's printed is the sheet of the readings that were read, and it has no label twice.
+  claim before report.worksheet(shown) {
+    last delivery.work_out returned delivered
+      and sheet.is_sheet_of(shown, delivered)
+      and shown.all_distinct(line => line.label)
+  }
+
+  claim before delivery.work_out(_, _, entered) {
+    last readings.parse returned parsed and parsed == entered
+  }
+
+  claim before report.step_effects(shown, _) {
+    last effects.of_each_reading returned found and found == shown
+  }
+
+  // The customer's whole worksheet is compared with the lines that are printed.
+  claim before customer.compare(compared, stated) {
+    report.worksheet(compared) called
+      and last customer.parse returned parsed
+      and identical(parsed, stated)
+  }
+
+  // A worksheet that's given is always compared, and it's disputed unless it agrees.
+  claim if succeeds {
+    if options.customer is none {
+      not result.is_disputed
+    } else {
+      last customer.compare returned found and result.is_disputed == (found is not :agrees)
+    }
+  }
+
   barge = load(options.tables, text => tables.parse(text))
   terms = load(options.contract, text => contract.parse(text))
   given = load(options.readings, text => readings.parse(text))
@@ -50,6 +81,9 @@ fn run(options: Options) -> Outcome {
     fail Refused { message: report.refusal(why) }
   }
 
+  prove given.opening.tanks.all_distinct(one => one.name)
+  prove given.closing.tanks.all_distinct(one => one.name)
+  prove worked.opening.has_distinct_tanks() and worked.closing.has_distinct_tanks()
   ours = sheet.lines(terms, worked)
   step_effects = effects.of_each_reading(terms, barge, given, worked)
   output =
@@ -65,6 +99,18 @@ fn run(options: Options) -> Outcome {
 }
 
 fn main() -> u8 {
+  // A refusal prints no figures.
+  claim if run failed _ { result == 2 and io.with_stdout never called }
+
+  // Otherwise the exit code gives the verdict, unless some of the output was lost.
+  claim every run returned ran {
+    if io.with_stdout failed _ {
+      result == 3
+    } else {
+      io.printed() == ran.output.bytes and result == if ran.is_disputed { 1 } else { 0 }
+    }
+  }
+
   options = cli.read<Options>("barge") catch e { return cli.report(e) }
   outcome = run(options) catch refused {
     return io.report(exit_refused, "barge: {system.unquoted_line(refused.message)}")

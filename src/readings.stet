@@ -12,6 +12,7 @@ pub fn parse(text: Str) -> Readings {
   // No tank is counted twice, or gauged only once.
   claim if succeeds {
     result.opening.tanks.all_distinct(one => one.name)
+      and result.closing.tanks.all_distinct(one => one.name)
       and names_of(result.closing) == names_of(result.opening)
   }
 
