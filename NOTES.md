@@ -44,7 +44,7 @@
 - If the barge gained fuel, the delivered figure is negative, with a warning, and the exit code is 0.
 - If a stepped reading would be refused, its effect is shown as "refused", and the sheet stands.
 - The customer's figures are compared as numbers, with no tolerance, so 491.8 agrees with 491.800.
-  They may have any number of places.
+  They may have any number of places, but an exponent of more than three digits is refused.
 - A line that the customer leaves out is no disagreement, and the verdict says how much was
   compared. A worksheet with no figures is refused.
 - A tank of the customer's that we didn't gauge is reported ahead of any line.

@@ -22,7 +22,7 @@ pub fn parse(text: Str) -> Worksheet {
 
   var theirs = Map<Label, Stated>()
   for entry in form.parse(text) {
-    if not (entry.written.to_float() is some(number) and number.is_finite()) {
+    if not is_number(entry.written) {
       fail entry.mistake("expected a number, but found \"{entry.written}\"")
     }
 
@@ -35,6 +35,15 @@ pub fn parse(text: Str) -> Worksheet {
   }
 
   theirs
+}
+
+// A Decimal can't be read with a longer exponent, so an equal figure would seem to differ.
+const max_exponent_digits = 3
+
+fn is_number(written: Str) -> Bool {
+  lower = written.lower_ascii()
+  exponent = lower.cut('e').1 else ""
+  lower.to_float() is not none and exponent.bytes.count(b => b.is_digit()) <= max_exponent_digits
 }
 
 pub type Verdict = agrees | not_on_our_sheet(Label, Stated) | differs(index: Size, Stated)

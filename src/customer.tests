@@ -25,11 +25,19 @@ test "a figure agrees however it's spelled, and only if it's the same number" {
     is :differs(50, _)
 }
 
+test "an equal figure with a long exponent is refused, and not called a disagreement" {
+  expect verdict("[delivery]\ndelivered,7.2715E+002") == :agrees
+  expect verdict("[delivery]\ndelivered,7.2715E+0002") fails Mistake { line: some(2), .. }
+}
+
 test "a tank that we didn't gauge is a disagreement, even where the totals match" {
   expect verdict("[opening]\ntank,mass\n2P,0\ntotal,959.4") is :not_on_our_sheet(_, _)
 }
 
 test "a worksheet with no figures, or one that isn't a number, is refused" {
   expect parse("[opening]") fails Mistake { line: none, .. }
-  expect parse("[opening]\ntotal,{each("n/a", "NaN", "inf")}") fails Mistake { line: some(2), .. }
+  expect parse("[opening]\ntotal,{each("n/a", "NaN", "inf", "1e400")}") fails Mistake {
+    line: some(2),
+    ..,
+  }
 }
