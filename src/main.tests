@@ -155,3 +155,31 @@ test "a barge with no tilt tables is gauged level, and the sheet says where figu
       == refused("opening T: list 0.5 isn't 0, and there's no [list T] table")
   })
 }
+
+test "the sheet says when the volume table allows for trim" with scenarios {
+  with_example(() => {
+    write_file("tables", bare_tables.replace("depth,volume", "depth,0"))
+    write_file("readings", bare_readings("0"))
+    lines = run_command(command).stdout.lines().map(line => line.words().list().join(" "))
+    expect lines.has("6 opening T trim_correction 0 the volume table allows for trim")
+  })
+}
+
+test "a stage or a total that reaches a million is refused by name" with scenarios {
+  with_example(() => {
+    write_file("tables", tables_text.replace("0.9759", "999999"))
+    expect run_command(command)
+      == refused("opening 1P: standard_volume reaches a million, which is too large")
+
+    write_file("tables", tables_text.replace("575.960", "900000").replace("575.188", "900000"))
+    expect run_with("5230,45.5,991.2\n1S,5185", "6000,45.5,991.2\n1S,6000")
+      == refused("opening total reaches a million, which is too large")
+  })
+}
+
+test "a delivered figure under a gauging is refused, and not passed over" with scenarios {
+  with_example(() => {
+    expect compare_with("[closing]\ntank,mass\n1P,118.427\ndelivered,1")
+      == refused("customer:4: \"delivered\" can't be a tank's name")
+  })
+}
