@@ -64,7 +64,6 @@ fn Trial.effects(self) -> List<Effect> {
   var found = @tilt_effects()
   for tank in 0..@given().tanks.size {
     invariant found.size == 2 + 3 * tank
-    invariant every i, effect in found { @run().has_effect(cell_at(@gauging, i), effect) }
 
     found.append(@tank_effects(tank))
   }

@@ -143,6 +143,8 @@ pub proof fn Run.one_tank_is_enough(
   }
 
   tanks = before.tanks.with_item_at(tank, changed)
+
+  // These are the tanks that running again gives, and their masses add up to `units`.
   sum_with(before.tanks, tank, changed, one => one.working.mass.units)
   prove delivery.are_gauged_tanks(tanks, @terms, @barge, given)
   if delivery.work_out(@terms, @barge, entered) returns again {

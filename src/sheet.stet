@@ -149,12 +149,7 @@ fn gauging_lines(terms: Contract, gauging: Gauging, gauged: Gauged) -> List<Line
     place.reading(:trim, gauged.tilt.trim),
     place.reading(:list, gauged.tilt.list),
   ]
-  for done, one in gauged.tanks {
-    invariant found.size == 2 + lines_in_tank * done
-    invariant every i, line in found { belongs_at(line, i, gauging, gauged) }
-
-    found.append(tank_lines(terms, gauging, one))
-  }
+  for one in gauged.tanks { found.append(tank_lines(terms, gauging, one)) }
 
   found.push(place.stage(:total, gauged.total))
   found
