@@ -24,6 +24,8 @@
 6. The customer is never said to agree when a figure of theirs differs, and the line that's named
    is the first that does.
 7. The effect shown for a reading step is what I'd get by entering that reading and running again.
+8. Each figure is on the sheet once, under its own label, in the order that they're worked out.
+9. A delivery that can be worked out by these rules is never refused.
 
 ## Other rules
 
