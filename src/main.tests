@@ -156,6 +156,19 @@ test "a barge with no tilt tables is gauged level, and the sheet says where figu
   })
 }
 
+test "a dip outside the volume table is refused, though it would round to the table's end"
+    with scenarios {
+  with_example(() => {
+    write_file("tables", bare_tables)
+    write_file("contract", contract_text.replace("corrected_depth,1", "corrected_depth,5"))
+    depth = each("902", "900.4", "-2")
+    write_file("readings", bare_readings("0").replace("T,900", "T,{depth}"))
+    expect run_command(command) == refused(
+      "opening T: depth {depth} is outside the [volume T] table, which runs from 0 to 900"
+    )
+  })
+}
+
 test "the sheet says when the volume table allows for trim" with scenarios {
   with_example(() => {
     write_file("tables", bare_tables.replace("depth,volume", "depth,0"))
