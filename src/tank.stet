@@ -153,6 +153,32 @@ pub spec fn is_worked_out(
       .gives(standard.units * working.wcf.units, units_in_one, working.mass.units)
 }
 
+// Whether each reading, as it was entered, is inside every table that's read with it. A dip may be
+// past an end of the volume table by no more than the tilt accounts for, which is `correction`.
+spec fn are_inside_tables(
+  tank: TankTables,
+  vcf_table: Grid,
+  tilt: Tilt,
+  dip: Dip,
+  correction: Int,
+) -> Bool {
+  depths = tank.volume.rows
+  is_trim_inside = match tank.trim {
+    :corrects_depth(grid) => covers(grid.rows, dip.depth) and covers(grid.columns, tilt.trim)
+    :in_volume_table => covers(tank.volume.columns, tilt.trim)
+    :missing => true
+  }
+
+  is_trim_inside
+    and (if tank.list is some(grid) {
+      covers(grid.rows, dip.depth) and covers(grid.columns, tilt.list)
+    })
+    and covers(vcf_table.rows, dip.temperature)
+    and covers(vcf_table.columns, dip.density)
+    and dip.depth.units + max(correction, 0) >= depths[0].units
+    and dip.depth.units + min(correction, 0) <= depths[depths.size - 1].units
+}
+
 pub fn work_out(
   terms: Contract,
   tank: TankTables,
@@ -161,6 +187,12 @@ pub fn work_out(
   dip: Dip,
 ) -> Working {
   claim if succeeds { is_worked_out(result, terms, tank, vcf_table, tilt, dip) }
+
+  // Nobody is billed from a reading that the tables don't cover, however the contract rounds.
+  claim if succeeds {
+    correction = result.trim_correction.value.units + result.list_correction.value.units
+    are_inside_tables(tank, vcf_table, tilt, dip, correction)
+  }
 
   // A tank that can be worked out by the rules is never refused, and has only one right mass.
   claim every right: Working {
