@@ -32,6 +32,8 @@
 - Both tilt corrections are looked up at the depth as it was dipped.
 - The volume table is read at the corrected depth after that's rounded. If the corrected depth is
   outside the table, it's refused, even for an empty tank. It isn't taken as zero or as full.
+- A dip that's outside the volume table is refused, unless its tilt corrections bring it inside.
+  Rounding the corrected depth can't bring it in.
 - A tank with no table for trim, or for list, is refused unless that tilt is 0.
 - A tank can't have both a trim table and a volume table with trim columns.
 - Every tank in the readings has to be in both gaugings, and is printed in the order that it first

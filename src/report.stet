@@ -106,7 +106,8 @@ pub fn refusal(why: delivery.Refusal) -> Text {
 
 fn tank_refusal(name: Str, why: tank.Refusal) -> Text {
   match why {
-    :outside(kind, outside) => outside_table(name, kind, outside)
+    :outside(kind, outside) => outside_table(reading_name(kind, outside), name, kind, outside)
+    :dip_outside_volume_table(outside) => outside_table("depth", name, :volume, outside)
     :no_table_for_tilt(kind, tilt) =>
       "{kind.name} {show(tilt)} isn't 0, and there's no [{kind.name} {name}] table"
     :lighter_than_air(density) => "density {show(density)} is no heavier than air: give it in kg/m3"
@@ -114,13 +115,15 @@ fn tank_refusal(name: Str, why: tank.Refusal) -> Text {
   }
 }
 
-fn outside_table(name: Str, kind: Kind, outside: Outside) -> Text {
-  reading = match outside.direction {
+fn reading_name(kind: Kind, outside: Outside) -> Str {
+  match outside.direction {
     :row if kind == :volume => "corrected_depth"
     :row => kind.row_name
     :column => kind.column_name
   }
+}
 
+fn outside_table(reading: Str, name: Str, kind: Kind, outside: Outside) -> Text {
   title = if kind == :vcf { "vcf" } else { "{kind.name} {name}" }
   range = "{show(outside.lowest)} to {show(outside.highest)}"
   "{reading} {show(outside.reading)} is outside the [{title}] table, which runs from {range}"

@@ -1,6 +1,6 @@
 // From one tank's readings to the mass of fuel in it, a stage at a time.
 import ./contract { Contract, Weighing }
-import ./figure { Figure, Rounding, Unrounded, units_in_one }
+import ./figure { Figure, Millionths, Rounding, Unrounded, units_in_one }
 import ./grid { Grid, Outside, covers }
 import ./item { Stage }
 import ./tables { Kind, TankTables }
@@ -27,6 +27,7 @@ pub data Working {
 
 pub type Refusal =
   | outside(Kind, Outside)
+  | dip_outside_volume_table(Outside)
   | no_table_for_tilt(Kind, Figure)
   | lighter_than_air(Figure)
   | too_large(Stage)
@@ -105,6 +106,17 @@ fn uncorrected(kind: Kind, tilt: Figure) -> LookedUp {
   LookedUp { value: 0, source: :no_table }
 }
 
+// Only the tilt may bring a dip into the volume table. If the rounding could, a dip past the end
+// would be taken as a full tank, or an empty one. `corrected` hasn't been rounded yet.
+fn check_dip(volume: Grid, dipped: Figure, corrected: Millionths) {
+  lowest = volume.rows[0]
+  highest = volume.rows[volume.rows.size - 1]
+  if not (lowest <= dipped <= highest or lowest <= corrected <= highest) {
+    outside = Outside { direction: :row, reading: dipped, lowest, highest }
+    fail Refusal.dip_outside_volume_table(outside)
+  }
+}
+
 // Whether the readings are valid, and each figure in `working` follows from the rounded figures
 // before it.
 pub spec fn is_worked_out(
@@ -137,11 +149,16 @@ pub spec fn is_worked_out(
     tilt.list == 0 and list == 0
   }
 
+  depths = tank.volume.rows
+  is_corrected_inside =
+    depths[0].units <= dip.depth.units + trim.units + list.units <= depths[depths.size - 1].units
+
   buoyancy: Figure = if terms.weighing is :in_air { 1.1 } else { 0 }
 
   dip.density > 1.1
     and is_trim_right
     and is_list_right
+    and (covers(depths, dip.depth) or is_corrected_inside)
     and terms.rounding(:corrected_depth)
       .gives(dip.depth.units + trim.units + list.units, 1, depth.units)
     and is_read_from(tank.volume, depth, volume_column, terms.rounding(:observed_volume), volume)
@@ -216,6 +233,7 @@ pub fn work_out(
   }
 
   depth = dip.depth + trim_correction.value + list_correction.value
+  check_dip(tank.volume, dip.depth, depth)
   corrected_depth = round(terms, :corrected_depth, Unrounded.of_units(depth.units))
 
   volume_column: Figure = if tank.trim is :in_volume_table { tilt.trim } else { 0 }

@@ -56,6 +56,23 @@ test "a depth that the tilt corrects past the volume table is refused" {
   )
 }
 
+test "the tilt may bring a dip into the volume table, and the rounding may not" {
+  barge = tables_text.replace("6000,575.960", "5900,566")
+  coarse = contract_text.replace("corrected_depth,1", "corrected_depth,5")
+  by_the_stern = Tilt { trim: 1, list: 0 }  // This takes 43 off the depth.
+  expect port_tank(by_the_stern, Dip { ..warm, depth: 5943 }, coarse, barge).corrected_depth == 5900
+  expect port_tank(
+    by_the_stern,
+    Dip { ..warm, depth: 5944 },
+    coarse,
+    barge,
+  ) fails Refusal.dip_outside_volume_table(Outside { reading: 5944, .. })
+
+  // This dip is inside the table, so the contract's rounding of 5902 stands.
+  by_the_head = Tilt { trim: -1, list: 0 }  // This adds 39.
+  expect port_tank(by_the_head, Dip { ..warm, depth: 5863 }, coarse, barge).corrected_depth == 5900
+}
+
 test "a tank with no list table can only be gauged upright" {
   barge = tables_text.replace("[list 1P]\ndepth,-2,0,2\n0,22,0,-20\n6000,26,0,-26\n", "")
   expect port_tank(level, warm, barge_text: barge).list_correction.source == :no_table

@@ -103,6 +103,10 @@ def work_out(tables, terms, readings):
             for_trim = 0 if is_by_trim else tilt_correction(tables, tank, at, depth, "trim", trim)
             for_trim = stage(at, "trim_correction", for_trim)
             for_list = stage(at, "list_correction", tilt_correction(tables, tank, at, depth, "list", heel))
+            low, high = min(tables[f"volume {tank}"]), max(tables[f"volume {tank}"])
+            if not any(low <= d <= high for d in [depth, depth + for_trim + for_list]):
+                where = f"the [volume {tank}] table, which runs from {text(low)} to {text(high)}"
+                raise Refused("dip beyond the volume table", f"{at}: depth {text(depth)} is outside {where}")
             depth = stage(at, "corrected_depth", depth + for_trim + for_list)
             volume = look_up(tables, f"volume {tank}", at, corrected_depth=depth, trim=trim if is_by_trim else 0)
             volume = stage(at, "observed_volume", volume)
@@ -170,6 +174,12 @@ def make_up(rng):
             for gauging in ["opening", "closing"]:
                 if rng.random() < 0.85:
                     readings[f"{gauging} {name}"] = Fraction(0)
+
+    # Now and then a volume table ends just short of a dip that the tilt tables cover.
+    if rng.random() < 0.08:
+        tank = rng.choice(gauged)
+        tables[f"volume {tank}"][Fraction(5900)] = tables[f"volume {tank}"].pop(6000)
+        readings[f"opening {tank} depth"] = 5900 + number(0.1, 2, 10)
     return tables, terms, readings
 
 
@@ -324,6 +334,7 @@ def check(seed):
 
     seen["worked out"] += 1
     tanks = tank_names(readings)
+    seen["dip that the tilt brings in"] += any(readings[f"opening {t} depth"] > max(tables[f"volume {t}"]) for t in tanks)
     seen["level, with no trim table"] += any(f"trim {t}" not in tables and not has_trim_columns(tables, t) for t in tanks)
     seen["level, with no list table"] += any(f"list {t}" not in tables for t in tanks)
 
@@ -332,6 +343,7 @@ for seed in range(500):
     check(seed)
 
 kinds = [f"{name} outside" for name in [*READING_STEPS, "corrected_depth"]]
+kinds += ["dip beyond the volume table", "dip that the tilt brings in"]
 kinds += ["no trim table", "no list table", "level, with no trim table", "level, with no list table"]
 kinds += [f"differs at {name}" for name in [*READING_STEPS, *ROUNDING_STEPS, "delivered"]]
 kinds += ["agrees in full", "agrees in part", "a tank that we didn't gauge", "no figures"]
