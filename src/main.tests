@@ -125,6 +125,13 @@ test "a figure that follows a comment and a lone CR isn't passed over" with scen
   })
 }
 
+test "a figure that follows a comment and a line separator isn't passed over" with scenarios {
+  with_example(() => {
+    expect compare_with("[opening]\ntrim,0.75\n# checked twice\u{2028}list,9\n")
+      == refused("customer:3: a line has to end with LF or CR LF, but this one ends with U+2028")
+  })
+}
+
 test "a reader that goes away ends the tool with 141" with scenarios {
   with_example(() => {
     process = start_command(command)
