@@ -12,6 +12,23 @@ test "a comment can't hide a row behind a lone CR" {
   expect rows("a\n{each("# note", "#", "\"# note\"")}\rb") fails Mistake { line: some(2), .. }
 }
 
+// Unicode's mandatory line breaks, which are what an editor may show as the end of a line.
+const shown_as_line_end: Str = "\n\u{b}\u{c}\r\u{85}\u{2028}\u{2029}"
+
+test "what looks like a row of its own is read as one, or else refused" (note: Text) {
+  start = each("# note", "#,note", "\"# note\",", "a,note")
+  found = rows("{start}{note}{each(shown_as_line_end.char_list())}b,9") catch _ { return }
+  expect found.last()?.cells == ["b", "9"]
+}
+
+test "a comment may hold any character that doesn't end a line" {
+  for code in 0..0x3000 {
+    char = Char.of(u32(code)) else panic("it's below the surrogates")
+    if shown_as_line_end.char_list().has(char) { continue }
+    expect rows("# one{char}two\nb") == [Row { line: 2, cells: ["b"] }]
+  }
+}
+
 test "rows are grouped under their headings" {
   expect sections("[ a b ],,\n1\n2\n[c]").map(section => (section.title, section.rows.size))
     == [("a b", 2), ("c", 0)]
