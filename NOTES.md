@@ -42,7 +42,8 @@
 - A density of 1.1 or less is refused, since it's probably in kg/L.
 - A table is refused if it has a blank entry, a volume that's negative or falls as the depth rises,
   or a volume correction factor that isn't above 0.
-- A line ends with LF or CR LF. A lone CR inside one is refused, even in a comment.
+- A line ends with LF or CR LF. Any other line break inside one, such as a lone CR or U+2028, is
+  refused, even in a comment.
 - A stage or a total that reaches a million is refused.
 - A refusal prints no figures at all.
 - If the barge gained fuel, the delivered figure is negative, with a warning, and the exit code is 0.

@@ -22,16 +22,27 @@ pub fn Row.number(self, cell: Str) -> Figure { number(cell, @line) }
 // A tank may be called "#1P", so a comment needs a space after its mark.
 fn is_comment(text: Str) -> Bool { text == "#" or text.starts_with("# ") }
 
+// An editor may show any of these as the end of a line, so a comment would hide the row after it.
+fn check_one_line(content: Str, line: Int) {
+  for char in content.chars {
+    if char == '\r' {
+      fail Mistake { line, message: "a CR isn't followed by an LF" }
+    }
+
+    if char is '\u{b}' | '\u{c}' | '\u{85}' | '\u{2028}' | '\u{2029}' {
+      code = Int(char).hex(4).upper_ascii()
+      message = "a line has to end with LF or CR LF, but this one ends with U+{code}"
+      fail Mistake { line, message }
+    }
+  }
+}
+
 // Leaves out comments and blank rows, and the empty cells that a spreadsheet pads a row with.
 pub fn rows(text: Str) -> List<Row> {
   var found = List<Row>()
   for index, content in text.trim_prefix("\u{feff}").lines() {
     line = index + 1
-
-    // An editor shows a lone CR as the end of a line, so a comment would hide the row after it.
-    if content.trim().has('\r') {
-      fail Mistake { line, message: "a CR isn't followed by an LF" }
-    }
+    check_one_line(content.trim(), line)
 
     // Each line is parsed alone, so that a comment needn't be valid CSV.
     if is_comment(content.trim()) { continue }
