@@ -132,6 +132,14 @@ test "a figure that follows a comment and a line separator isn't passed over" wi
   })
 }
 
+test "a second worksheet is refused, and doesn't take the place of the first" with scenarios {
+  with_example(() => {
+    write_file("customer", customer_text)
+    expect run_command("{command} --customer customer --customer readings")
+      == refused("--customer was given twice (see --help)")
+  })
+}
+
 test "a reader that goes away ends the tool with 141" with scenarios {
   with_example(() => {
     process = start_command(command)
