@@ -52,6 +52,7 @@
   They may have any number of places, but an exponent of more than three digits is refused.
 - A line that the customer leaves out is no disagreement, and the verdict says how much was
   compared. A worksheet with no figures is refused.
+- One worksheet is compared in a run, so a second `--customer` is refused.
 - A tank of the customer's that we didn't gauge is reported ahead of any line.
 - Tank names are matched exactly, including case. A tank can't be called tank, trim, list, total or
   delivered, or have a name that reads as a comment or a heading.

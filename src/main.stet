@@ -111,7 +111,7 @@ fn main() -> u8 {
     }
   }
 
-  options = cli.read<Options>("barge") catch e { return cli.report(e) }
+  options = cli.read<Options>("barge", reject_repeats: true) catch e { return cli.report(e) }
   outcome = run(options) catch refused {
     return io.report(exit_refused, "barge: {system.unquoted_line(refused.message)}")
   }
