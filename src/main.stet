@@ -65,6 +65,14 @@ fn run(options: Options) -> Outcome {
       and identical(parsed, stated)
   }
 
+  // The verdict that's put into words is the one that was reached, on the same two sheets.
+  claim before report.comparison(worded, shown, stated) {
+    last customer.compare(compared, parsed) returned found
+      and found == worded
+      and compared == shown
+      and identical(parsed, stated)
+  }
+
   // A worksheet that's given is always compared, and it's disputed unless it agrees.
   claim if succeeds {
     if options.customer is none {

@@ -1,12 +1,31 @@
 // The cargo officer's readings: a form that has every reading, and nothing that's worked out.
 import ./delivery { GaugingReadings, Readings, TankDip }
 import ./figure { Figure }
-import ./form
+import ./form { Entry }
 import ./input { Mistake }
 import ./item { Gauging, Label, Reading }
 import ./tank { Dip, Tilt }
 
 spec fn names_of(given: GaugingReadings) -> [Text] { given.tanks.map(one => one.name) }
+
+// Whether the form has `value` written under this reading's label.
+spec fn is_written(entries: [Entry], label: Label, value: Figure) -> Bool {
+  any entry in entries { entry.label == label and figure.read(entry.written) == value }
+}
+
+spec fn label_of(gauging: Gauging, tank: Text?, reading: Reading) -> Label {
+  Label { gauging, tank, item: :reading(reading) }
+}
+
+spec fn are_written(entries: [Entry], gauging: Gauging, given: GaugingReadings) -> Bool {
+  is_written(entries, label_of(gauging, none, :trim), given.tilt.trim)
+    and is_written(entries, label_of(gauging, none, :list), given.tilt.list)
+    and every one in given.tanks {
+      is_written(entries, label_of(gauging, one.name, :depth), one.dip.depth)
+        and is_written(entries, label_of(gauging, one.name, :temperature), one.dip.temperature)
+        and is_written(entries, label_of(gauging, one.name, :density), one.dip.density)
+    }
+}
 
 pub fn parse(text: Str) -> Readings {
   // No tank is counted twice, or gauged only once.
@@ -23,11 +42,21 @@ pub fn parse(text: Str) -> Readings {
     }
   }
 
+  // Each reading is the one that's written for that gauging and tank.
+  claim if succeeds and form.parse(text) returns entries {
+    are_written(entries, :opening, result.opening)
+      and are_written(entries, :closing, result.closing)
+  }
+
   var values = Map<Label, Figure>(), tanks = Set<Text>()
   written = form.parse(text)
   for done, entry in written {
     invariant every before in written[..done] {
       if before.label.tank is some(name) { tanks.has(name) }
+    }
+
+    invariant every label: Label {
+      if values.get(label) is some(value) { is_written(written, label, value) }
     }
 
     if entry.label.item is not :reading(_) {
@@ -47,6 +76,15 @@ pub fn parse(text: Str) -> Readings {
 
 fn gather(values: Map<Label, Figure>, gauging: Gauging, tanks: [Text]) -> GaugingReadings {
   claim if succeeds { names_of(result) == tanks }
+  claim if succeeds {
+    values.get(label_of(gauging, none, :trim)) == result.tilt.trim
+      and values.get(label_of(gauging, none, :list)) == result.tilt.list
+      and every one in result.tanks {
+        values.get(label_of(gauging, one.name, :depth)) == one.dip.depth
+          and values.get(label_of(gauging, one.name, :temperature)) == one.dip.temperature
+          and values.get(label_of(gauging, one.name, :density)) == one.dip.density
+      }
+  }
 
   GaugingReadings {
     tilt: Tilt {
