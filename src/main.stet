@@ -1,5 +1,5 @@
 // barge TABLES CONTRACT READINGS [--customer FILE]
-must only panic explicitly
+must not panic
 
 import cli
 import io
