@@ -5,7 +5,10 @@
 1. **What if a table entry has more places than the contract keeps?** The spec wants the entry
    unchanged, and also each stage rounded. The table returns the entry unchanged, the stage then
    rounds it, and the sheet prints both. Leaving it unrounded would break the contract, and could
-   make a tank hold less one millimetre deeper.
+   make a tank hold less one millimetre deeper. The depth is rounded as well, before the volume
+   table is read. So if it's rounded to 5, a level dip of 1002 misses an entry at 1002, and a dip
+   on a last entry at 6003 is refused as 6005. The alternative is not to round a depth that's on an
+   entry.
 2. **How does tilt enter the figures?** As trim and list. Each has a table whose correction is added
    to the depth, or else the volume table has a column for each trim. A list table that corrects
    the volume, in cubic metres, isn't supported.
@@ -13,6 +16,19 @@
    trim and list is moved a step each way, one at a time. The contract gives the steps.
 4. **Which line is "first"?** The first in the order that the figures are worked out, whatever order
    the customer wrote them in, so that it's the cause and not a consequence.
+5. **May a tank be left out of both gaugings?** It may, with no warning, since a delivery needn't
+   touch every tank. But forgetting 1S in the example, or writing it as `# 1S`, which is a comment,
+   gives 364.41 t for 727.15 t and exits with 0. The alternatives are to list the tanks that weren't
+   gauged on the sheet, or to require them all.
+6. **How is an emptied tank entered?** A dip of 0 with the barge down by the stern corrects to below
+   the volume table, so the whole delivery is refused. The alternative is a word for "empty", with
+   a volume that the contract agrees.
+7. **Is a partial worksheet an agreement?** It is, with exit code 0, even if it has only the trim or
+   was cut short, and the verdict says how many lines were compared. The alternative is to require
+   its delivered figure.
+8. **Should the customer's names be matched loosely?** They aren't, so their `1s` for 1S, or a row
+   `Total,959.40`, is reported as a tank that we didn't gauge, ahead of any real difference. The
+   alternative is to ignore case, and refuse tanks whose names differ only by it.
 
 ## Rules that must always hold
 
@@ -42,6 +58,9 @@
 - A density of 1.1 or less is refused, since it's probably in kg/L.
 - A table is refused if it has a blank entry, a volume that's negative or falls as the depth rises,
   or a volume correction factor that isn't above 0.
+- A row is also a comment if its first cell is `#`, or is quoted and starts with `# `, since that's
+  how a spreadsheet saves one.
+- The last line needn't be ended, so a file that's cut off inside its last number is read as it is.
 - A line ends with LF or CR LF. Any other line break inside one, such as a lone CR or U+2028, is
   refused, even in a comment.
 - A stage or a total that reaches a million is refused.
