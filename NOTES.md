@@ -2,33 +2,9 @@
 
 ## Open questions about the spec
 
-1. **What if a table entry has more places than the contract keeps?** The spec wants the entry
-   unchanged, and also each stage rounded. The table returns the entry unchanged, the stage then
-   rounds it, and the sheet prints both. Leaving it unrounded would break the contract, and could
-   make a tank hold less one millimetre deeper. The depth is rounded as well, before the volume
-   table is read. So if it's rounded to 5, a level dip of 1002 misses an entry at 1002, and a dip
-   on a last entry at 6003 is refused as 6005. The alternative is not to round a depth that's on an
-   entry.
-2. **How does tilt enter the figures?** As trim and list. Each has a table whose correction is added
-   to the depth, or else the volume table has a column for each trim. A list table that corrects
-   the volume, in cubic metres, isn't supported.
-3. **Which reading does "one reading step" mean?** Every one: each depth, temperature, density,
-   trim and list is moved a step each way, one at a time. The contract gives the steps.
-4. **Which line is "first"?** The first in the order that the figures are worked out, whatever order
-   the customer wrote them in, so that it's the cause and not a consequence.
-5. **May a tank be left out of both gaugings?** It may, with no warning, since a delivery needn't
-   touch every tank. But forgetting 1S in the example, or writing it as `# 1S`, which is a comment,
-   gives 364.41 t for 727.15 t and exits with 0. The alternatives are to list the tanks that weren't
-   gauged on the sheet, or to require them all.
-6. **How is an emptied tank entered?** A dip of 0 with the barge down by the stern corrects to below
-   the volume table, so the whole delivery is refused. The alternative is a word for "empty", with
-   a volume that the contract agrees.
-7. **Is a partial worksheet an agreement?** It is, with exit code 0, even if it has only the trim or
-   was cut short, and the verdict says how many lines were compared. The alternative is to require
-   its delivered figure.
-8. **Should the customer's names be matched loosely?** They aren't, so their `1s` for 1S, or a row
-   `Total,959.40`, is reported as a tank that we didn't gauge, ahead of any real difference. The
-   alternative is to ignore case, and refuse tanks whose names differ only by it.
+1. **What if none of the customer's figures can be compared?** A worksheet that gives only, say, the
+   temperature of a tank that we have as empty "agrees" on 0 lines, with exit code 0, and is told
+   that the quantity isn't agreed yet. The alternative is to refuse it, like one with no figures.
 
 ## Rules that must always hold
 
@@ -37,23 +13,36 @@
 3. A reading between entries gets the straight-line value, which is never beyond those entries.
 4. Each stage is rounded once, as the contract directs, and the next stage uses the printed figure.
 5. The delivered figure is the printed opening total minus the printed closing total.
-6. The customer is never said to agree when a figure of theirs differs, and the line that's named
-   is the first that does.
+6. The customer is never said to agree when a figure that they give for a line of our sheet differs
+   from ours, and the line that's named is the first that does.
 7. The effect shown for a reading step is what I'd get by entering that reading and running again.
 8. Each figure is on the sheet once, under its own label, in the order that they're worked out.
 9. A delivery that can be worked out by these rules is never refused.
+10. Every tank in the tables is either on the sheet or named as not gauged, and never both.
+11. An empty tank adds nothing to its gauging's total, and changes no figure of another tank.
 
 ## Other rules
 
+- A table entry with more places than the contract keeps is rounded by its stage, and the sheet
+  prints both.
+- A list table corrects the depth. One that corrects the volume, in cubic metres, isn't supported.
 - Both tilt corrections are looked up at the depth as it was dipped.
 - The volume table is read at the corrected depth after that's rounded. If the corrected depth is
-  outside the table, it's refused, even for an empty tank. It isn't taken as zero or as full.
+  outside the table, it's refused, even for a dip of 0. It isn't taken as empty or as full.
+- A depth that's on an entry is rounded like any other. If it's rounded to 5, a level dip of 1002
+  misses an entry at 1002, and a dip on a last entry at 6003 is refused as 6005.
 - A dip that's outside the volume table is refused, unless its tilt corrections bring it inside.
   Rounding the corrected depth can't bring it in.
 - A tank with no table for trim, or for list, is refused unless that tilt is 0.
 - A tank can't have both a trim table and a volume table with trim columns.
 - Every tank in the readings has to be in both gaugings, and is printed in the order that it first
-  appears. A tank that's only in the tables is left out.
+  appears.
+- A tank that's only in the tables isn't counted. It's named below the delivered figure, in the order
+  that the tables file first names it, in a table of any kind.
+- Only a depth may be `empty`, and only in lower case. No table is read for that tank in that
+  gauging, and it has four lines and no step effects there.
+- An empty tank's temperature and density are optional. One that's given in the readings has to be a
+  number below a million with at most six places, though it isn't used.
 - Readings are used as they're entered, and needn't be multiples of their steps.
 - A density of 1.1 or less is refused, since it's probably in kg/L.
 - A table is refused if it has a blank entry, a volume that's negative or falls as the depth rises,
@@ -66,12 +55,19 @@
 - A stage or a total that reaches a million is refused.
 - A refusal prints no figures at all.
 - If the barge gained fuel, the delivered figure is negative, with a warning, and the exit code is 0.
+- Every reading on the sheet but `empty` is moved a step each way, one at a time.
 - If a stepped reading would be refused, its effect is shown as "refused", and the sheet stands.
+- The "first" line that differs is the first to be worked out, whatever order the customer wrote in.
 - The customer's figures are compared as numbers, with no tolerance, so 491.8 agrees with 491.800.
   They may have any number of places, but an exponent of more than three digits is refused.
+- `empty` agrees only with `empty`, and not with 0, whichever side wrote it.
+- For a tank that we have as empty, the customer's figures beyond its four lines have to be numbers,
+  but are neither compared nor counted.
 - A line that the customer leaves out is no disagreement, and the verdict says how much was
   compared. A worksheet with no figures is refused.
+- An agreement with no delivered figure says that the quantity isn't agreed yet, and exits with 0.
 - One worksheet is compared in a run, so a second `--customer` is refused.
-- A tank of the customer's that we didn't gauge is reported ahead of any line.
+- A tank of the customer's that we didn't gauge is reported ahead of any line. That includes
+  their `1s` for 1S, or a row `Total,959.40`.
 - Tank names are matched exactly, including case. A tank can't be called tank, trim, list, total or
   delivered, or have a name that reads as a comment or a heading.
