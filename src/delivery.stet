@@ -23,6 +23,14 @@ pub fn Delivery.at(self, gauging: Gauging) -> read Gauged {
 
 pub spec fn Gauged.has_distinct_tanks(self) -> Bool { @tanks.all_distinct(one => one.name) }
 
+// The tanks that are in the tables and not in this gauging, in the tables' order.
+pub fn not_gauged(barge: Tables, given: GaugingReadings) -> List<Text> {
+  claim result == barge.tanks.keys().filter(name => given.tanks.all(one => one.name != name))
+
+  gauged = Set.of(given.tanks.map(one => one.name))
+  barge.tanks.keys().filter(name => not gauged.has(name))
+}
+
 pub type Refusal =
   | unknown_tank(Gauging, Text)
   | in_tank(Gauging, Text, tank.Refusal)

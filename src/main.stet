@@ -50,6 +50,14 @@ fn run(options: Options) -> Outcome {
       and shown.all_distinct(line => line.label)
   }
 
+  // Every tank in the tables is either on the sheet or named as not gauged, and never both.
+  claim if succeeds { report.not_gauged called }
+  claim before report.not_gauged(named) {
+    last tables.parse returned parsed
+      and last report.worksheet(shown) returned _
+      and every name, _ in parsed.tanks { sheet.has_tank(shown, name) != named.has(name) }
+  }
+
   claim before delivery.work_out(_, _, entered) {
     last readings.parse returned parsed and parsed == entered
   }
@@ -94,8 +102,11 @@ fn run(options: Options) -> Outcome {
   prove worked.opening.has_distinct_tanks() and worked.closing.has_distinct_tanks()
   ours = sheet.lines(terms, worked)
   step_effects = effects.of_each_reading(terms, barge, given, worked)
-  output =
-    report.worksheet(ours) + "\n" + report.step_effects(step_effects, terms.rounding(:total).step)
+  left_out = delivery.not_gauged(barge, given.opening)  // Both gaugings have the same tanks.
+  output = report.worksheet(ours)
+    + report.not_gauged(left_out)
+    + "\n"
+    + report.step_effects(step_effects, terms.rounding(:total).step)
 
   file = options.customer else return Outcome { output, is_disputed: false }
   theirs = load(file, text => customer.parse(text))

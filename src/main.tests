@@ -211,3 +211,17 @@ test "a delivered figure under a gauging is refused, and not passed over" with s
       == refused("customer:4: \"delivered\" can't be a tank's name")
   })
 }
+
+// The slop tank is named first, by its list table, though its volume table comes last.
+const tables_with_slop: Text = "[list slop]\ndepth,-2,2\n0,5,-5\n1000,5,-5\n"
+  + tables_text
+  + "[volume slop]\ndepth,volume\n0,0\n1000,20\n"
+
+const not_gauged_output: Str = embed "../test/expected/not_gauged.txt"
+
+test "the tanks that weren't gauged are named, in the tables' order" with scenarios {
+  with_example(() => {
+    write_file("tables", tables_with_slop)
+    expect run_with("1S", "# 1S") == CommandResult { stdout: not_gauged_output }
+  })
+}

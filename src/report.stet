@@ -44,6 +44,11 @@ fn note(line: Line) -> Text {
   }
 }
 
+pub fn not_gauged(tanks: [Text]) -> Text {
+  if tanks.is_empty() { return "" }
+  "\n" + tanks.map(name => "Not gauged, so not counted: {name}\n").join("")
+}
+
 // `total_step` is what the totals are rounded to.
 pub fn step_effects(found: [Effect], total_step: Step) -> Text {
   var rows: List<List<Text>> = [["reading", "step", "lower", "higher"]]

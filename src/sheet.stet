@@ -14,6 +14,10 @@ spec fn is_total(line: Line, gauging: Gauging) -> Bool {
   line.label.item == :stage(:total) and line.label.gauging == gauging
 }
 
+pub spec fn has_tank(sheet: [Line], name: Text) -> Bool {
+  any line in sheet { line.label.tank == name }
+}
+
 // A tank's three readings, and then its stages in the order that they're worked out.
 spec fn tank_item(position: Int) -> Item {
   match position {

@@ -8,7 +8,8 @@ import ./input { Mistake, Row, Section }
 pub data TankTables { volume: Grid, trim: TrimTable, list: Grid? }
 pub type TrimTable = corrects_depth(Grid) | in_volume_table | missing
 
-// `vcf` has a row for each temperature, and a column for each density.
+// `tanks` is in the order that the file first names them. `vcf` has a row for each temperature, and
+// a column for each density.
 pub data Tables { tanks: Map<Text, TankTables>, vcf: Grid }
 
 pub table Kind | row_name: Str | column_name: Str {

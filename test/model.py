@@ -132,6 +132,13 @@ def tank_names(readings):
     return [label.split()[1] for label in readings if label.startswith("opening") and label.endswith("depth")]
 
 
+def not_gauged(tables, readings):
+    """Returns all that's printed between the delivered line and the step effects."""
+    named = dict.fromkeys(title.split()[1] for title in tables if title != "vcf")
+    lines = [f"Not gauged, so not counted: {tank}\n" for tank in named if tank not in tank_names(readings)]
+    return "".join(["\n", *lines, "\n"]) if lines else "\n"
+
+
 def make_up(rng):
     def number(low, high, scale):
         return Fraction(rng.randint(round(low * scale), round(high * scale)), scale)
@@ -156,8 +163,8 @@ def make_up(rng):
         if not is_by_trim:
             tables[f"trim {tank}"] = table([0, 3000, 6000], trims, lambda _: number(-90, 90, 1))
 
-    # The tanks are gauged in any order, and some are only in the tables.
-    gauged = rng.sample(tanks, rng.randint(1, 3))
+    # The tanks are gauged in any order, and often some are only in the tables.
+    gauged = rng.sample(tanks, rng.randint(1, 4))
     terms = {name: (Fraction(rng.choice(steps)), rng.choice(MODES)) for name, steps in ROUNDING_STEPS.items()}
     terms["weigh"] = rng.choice(["in_air", "in_vacuum"])
     readings = {}
@@ -180,7 +187,7 @@ def make_up(rng):
         tank = rng.choice(gauged)
         tables[f"volume {tank}"][Fraction(5900)] = tables[f"volume {tank}"].pop(6000)
         readings[f"opening {tank} depth"] = 5900 + number(0.1, 2, 10)
-    return tables, terms, readings
+    return dict(rng.sample(list(tables.items()), len(tables))), terms, readings
 
 
 def make_up_customer(rng, case, ours):
@@ -290,6 +297,11 @@ def cells_of(printed, skip):
     return [re.split("  +", line.strip()) for line in printed.splitlines()[skip:] if line]
 
 
+def split_output(output):
+    """Returns the sheet, the text after its delivered line, and the step effects."""
+    return re.fullmatch(f"(.*?  delivered [^\n]*\n)(.*){EFFECTS_TITLE}(.*)", output, re.DOTALL).groups()
+
+
 def check_customer(seed, rng, case, ours, output):
     theirs = make_up_customer(rng, case, ours)
     stated = write_customer(rng, theirs)
@@ -300,7 +312,7 @@ def check_customer(seed, rng, case, ours, output):
         seen["no figures"] += 1
         return
 
-    printed = {row[1]: row[2] for row in cells_of(output.split(EFFECTS_TITLE)[0], 1)}
+    printed = {row[1]: row[2] for row in cells_of(split_output(output)[0], 1)}
     kind, exit_code, words = judge(ours, printed, theirs, stated)
     sheet, verdict = result.stdout.split("\nThe customer's worksheet ")
     assert sheet == output, seed
@@ -322,7 +334,8 @@ def check(seed):
         return
 
     assert result.returncode == 0, (seed, result.stderr)
-    sheet, effects = result.stdout.split(EFFECTS_TITLE)
+    sheet, warnings, effects = split_output(result.stdout)
+    assert warnings == not_gauged(tables, readings), seed
     assert [(row[1], Fraction(row[2])) for row in cells_of(sheet, 1)] == list(expected.items()), seed
 
     printed = [[row[0]] + [c if c == "refused" else Fraction(c) for c in row[2:]] for row in cells_of(effects, 2)]
@@ -334,6 +347,7 @@ def check(seed):
 
     seen["worked out"] += 1
     tanks = tank_names(readings)
+    seen[f"{warnings.count('Not gauged')} not gauged"] += 1
     seen["dip that the tilt brings in"] += any(readings[f"opening {t} depth"] > max(tables[f"volume {t}"]) for t in tanks)
     seen["level, with no trim table"] += any(f"trim {t}" not in tables and not has_trim_columns(tables, t) for t in tanks)
     seen["level, with no list table"] += any(f"list {t}" not in tables for t in tanks)
@@ -347,4 +361,5 @@ kinds += ["dip beyond the volume table", "dip that the tilt brings in"]
 kinds += ["no trim table", "no list table", "level, with no trim table", "level, with no list table"]
 kinds += [f"differs at {name}" for name in [*READING_STEPS, *ROUNDING_STEPS, "delivered"]]
 kinds += ["agrees in full", "agrees in part", "a tank that we didn't gauge", "no figures"]
+kinds += [f"{count} not gauged" for count in range(4)]
 assert seen["worked out"] >= 200 and all(seen[kind] >= 5 for kind in kinds), seen
