@@ -45,7 +45,7 @@ fn parse_section(section: Section) -> List<Entry> {
 
 fn parse_delivered(row: Row) -> Entry {
   ["delivered", written] = row.cells else fail row.mistake("expected delivered and one number")
-  Entry { label: Label { gauging: none, tank: none, item: :delivered }, written, line: row.line }
+  Entry { label: Label.delivered(), written, line: row.line }
 }
 
 fn parse_column(header: Row, name: Str) -> Item {

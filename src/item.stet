@@ -60,6 +60,8 @@ pub fn Item.scope(self) -> Scope {
 // Names one figure on a sheet, as "opening 1P depth", "closing total" and "delivered" do.
 pub data Label { gauging: Gauging?, tank: Text?, item: Item }
 
+pub fn Label.delivered() -> Label { Label { gauging: none, tank: none, item: :delivered } }
+
 pub fn Label.text(self) -> Text {
   var text = ""
   if @gauging is some(gauging) { text.add("{gauging.name} ") }

@@ -110,11 +110,26 @@ test "the first line that the customer disputes is named, with both figures" wit
   })
 }
 
+const no_quantity = "It gives no delivered figure, so the quantity isn't agreed yet."
+
 test "an agreement says how much was compared" with scenarios {
   with_example(() => {
-    expect compare_with(readings_text)
-      == judged(0, ["The customer's worksheet agrees on all that it gives: 16 of 51 lines."])
+    expect compare_with(readings_text) == judged(0, [
+      "The customer's worksheet agrees on all that it gives: 16 of 51 lines.",
+      no_quantity,
+    ])
     expect compare_with("") == refused("customer: there are no figures to compare")
+  })
+}
+
+test "the quantity isn't agreed until they give the delivered figure" with scenarios {
+  with_example(() => {
+    agreement = "The customer's worksheet agrees on all that it gives: 2 of 51 lines."
+    expect compare_with("[opening]\ntrim,0.75\nlist,-0.5\n") == judged(0, [agreement, no_quantity])
+    expect compare_with("[opening]\ntotal,959.4\n[closing]\ntotal,232.25\n[delivery]")
+      == judged(0, [agreement, no_quantity])
+    expect compare_with("[opening]\ntrim,0.75\n[delivery]\ndelivered,727.15")
+      == judged(0, [agreement])
   })
 }
 

@@ -5,6 +5,7 @@ import ./delivery
 import ./effects { Effect }
 import ./figure { Millionths, Step, show }
 import ./grid { Outside }
+import ./item { Label }
 import ./sheet { Line }
 import ./tables { Kind }
 import ./tank
@@ -71,14 +72,20 @@ pub fn comparison(verdict: Verdict, ours: [Line], theirs: Worksheet) -> Text {
   proved require if verdict is :differs(index, _) { index < ours.size }
 
   match verdict {
-    :agrees =>
-      "The customer's worksheet agrees on all that it gives: {theirs.size} of {ours.size} lines.\n"
+    :agrees => agreement(ours, theirs)
     :not_on_our_sheet(label, stated) =>
       "The customer's worksheet first disagrees at a tank that we didn't gauge.\n"
         + "Line {stated.line} of their file has {label.text()} {stated.written}.\n"
     :differs(index, stated) => difference(ours[index], index + 1, stated)
       + left_out(customer.count_left_out(ours[..index], theirs))
   }
+}
+
+fn agreement(ours: [Line], theirs: Worksheet) -> Text {
+  verdict =
+    "The customer's worksheet agrees on all that it gives: {theirs.size} of {ours.size} lines.\n"
+  if theirs.has(Label.delivered()) { return verdict }
+  verdict + "It gives no delivered figure, so the quantity isn't agreed yet.\n"
 }
 
 fn difference(line: Line, number: Int, stated: customer.Stated) -> Text {

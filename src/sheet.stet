@@ -129,7 +129,7 @@ pub fn lines(terms: Contract, delivery: Delivery) -> List<Line> {
   }
 
   delivered = Line {
-    label: Label { gauging: none, tank: none, item: :delivered },
+    label: Label.delivered(),
     value: delivery.delivered(),
     step: terms.rounding(:total).step,
   }

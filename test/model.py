@@ -260,8 +260,10 @@ def judge(ours, printed, theirs, stated):
                 words += f" It leaves out {left_out} earlier line{'s' * (left_out > 1)}, which couldn't be compared."
             return f"differs at {label.split()[-1]}", 1, words
 
-    kind = "agrees in part" if left_out else "agrees in full"
-    return kind, 0, f"agrees on all that it gives: {len(theirs)} of {len(ours)} lines."
+    words = f"agrees on all that it gives: {len(theirs)} of {len(ours)} lines."
+    if "delivered" not in theirs:
+        return "agrees with no quantity", 0, f"{words} It gives no delivered figure, so the quantity isn't agreed yet."
+    return "agrees in part" if left_out else "agrees in full", 0, words
 
 
 def run(*options):
@@ -360,6 +362,6 @@ kinds = [f"{name} outside" for name in [*READING_STEPS, "corrected_depth"]]
 kinds += ["dip beyond the volume table", "dip that the tilt brings in"]
 kinds += ["no trim table", "no list table", "level, with no trim table", "level, with no list table"]
 kinds += [f"differs at {name}" for name in [*READING_STEPS, *ROUNDING_STEPS, "delivered"]]
-kinds += ["agrees in full", "agrees in part", "a tank that we didn't gauge", "no figures"]
+kinds += ["agrees in full", "agrees in part", "agrees with no quantity", "a tank that we didn't gauge", "no figures"]
 kinds += [f"{count} not gauged" for count in range(4)]
 assert seen["worked out"] >= 200 and all(seen[kind] >= 5 for kind in kinds), seen
