@@ -1,22 +1,24 @@
 // The customer's worksheet, and where it first parts from the barge's.
 import ./figure { Millionths }
-import ./form
+import ./form { Entry }
 import ./input { Mistake }
 import ./item { Label }
-import ./sheet { Line }
+import ./sheet { Line, Value }
 
 // `value` is none for a number with more digits than any figure of ours, as an unrounded cell of a
 // spreadsheet has. That's a disagreement to report, and not a mistake in the file.
-pub data Stated { written: Text, value: Millionths?, line: Int }
+pub data Stated { written: Text, value: Value?, line: Int }
 
 pub type Worksheet = Map<Label, Stated>
+
+spec fn value_of(entry: Entry) -> Value? { :number(try Millionths.read(entry.written)) }
 
 pub fn parse(text: Str) -> Worksheet {
   // Every figure on their form is kept for the comparison, and there's at least one.
   claim if succeeds { not result.is_empty() }
   claim if succeeds and form.parse(text) returns entries {
     every entry in entries {
-      result.get(entry.label) is some(stated) and stated.value == Millionths.read(entry.written)
+      result.get(entry.label) is some(stated) and stated.value == value_of(entry)
     }
   }
 
@@ -26,7 +28,7 @@ pub fn parse(text: Str) -> Worksheet {
       fail entry.mistake("expected a number, but found \"{entry.written}\"")
     }
 
-    value = Millionths.read(entry.written)
+    value = Millionths.read(entry.written).map(number => Value.number(number))
     theirs[entry.label] = Stated { written: entry.written, value, line: entry.line }
   }
 

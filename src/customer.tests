@@ -11,7 +11,8 @@ fn verdict(text: Str) -> Verdict {
 }
 
 test "the cause is named, and not the figures that follow from it" {
-  expect verdict(customer_text) == :differs(9, Stated { written: "0.9790", value: 0.979, line: 6 })
+  expect verdict(customer_text)
+    == :differs(9, Stated { written: "0.9790", value: :number(0.979), line: 6 })
 }
 
 test "the first line is the first to be worked out, wherever they wrote it" {

@@ -5,13 +5,22 @@ import ./item { Gauging }
 import ./tables { Tables }
 import ./tank { Dip, Tilt, Working }
 
-pub data TankDip { name: Text, dip: Dip }
+// `dip` is none for a tank that's entered as empty.
+pub data TankDip { name: Text, dip: Dip? }
 pub data GaugingReadings { tilt: Tilt, tanks: List<TankDip> }
 pub data Readings { opening: GaugingReadings, closing: GaugingReadings }
 
-pub data GaugedTank { name: Text, dip: Dip, working: Working }
+pub type Contents = empty | fuel(Dip, Working)
+pub data GaugedTank { name: Text, contents: Contents }
 pub data Gauged { tilt: Tilt, tanks: List<GaugedTank>, total: Figure }
 pub data Delivery { opening: Gauged, closing: Gauged }
+
+pub fn GaugedTank.mass(self) -> Figure {
+  match @contents {
+    :empty => 0
+    :fuel(_, working) => working.mass
+  }
+}
 
 pub fn Readings.at(self, gauging: Gauging) -> read GaugingReadings {
   if gauging == :opening { @opening } else { @closing }
@@ -47,9 +56,13 @@ pub spec fn is_gauged_tank(
   given: TankDip,
 ) -> Bool {
   gauged.name == given.name
-    and gauged.dip == given.dip
     and barge.tanks.get(given.name) is some(own_tables)
-    and tank.is_worked_out(gauged.working, terms, own_tables, barge.vcf, tilt, given.dip)
+    and match gauged.contents {
+      :empty => given.dip is none and gauged.mass() == 0
+      :fuel(dip, working) => given.dip == dip
+        and tank.is_worked_out(working, terms, own_tables, barge.vcf, tilt, dip)
+        and gauged.mass() == working.mass
+    }
 }
 
 pub fn gauge_tank(
@@ -62,21 +75,20 @@ pub fn gauge_tank(
   claim if succeeds { is_gauged_tank(result, terms, barge, tilt, given) }
   claim every right: GaugedTank {
     if is_gauged_tank(right, terms, barge, tilt, given) {
-      succeeds and result.working.mass == right.working.mass
+      succeeds and result.mass() == right.mass()
     }
   }
 
   own_tables = barge.tanks.get(given.name) else fail Refusal.unknown_tank(gauging, given.name)
-  working = tank.work_out(terms, own_tables, barge.vcf, tilt, given.dip) catch why {
+  dip = given.dip else return GaugedTank { name: given.name, contents: :empty }
+  working = tank.work_out(terms, own_tables, barge.vcf, tilt, dip) catch why {
     fail Refusal.in_tank(gauging, given.name, why)
   }
 
-  GaugedTank { name: given.name, dip: given.dip, working }
+  GaugedTank { name: given.name, contents: :fuel(dip, working) }
 }
 
-pub fn mass_units(tanks: [GaugedTank]) -> i128 {
-  tanks.sum(gauged => i128(gauged.working.mass.units))
-}
+pub fn mass_units(tanks: [GaugedTank]) -> i128 { tanks.sum(gauged => i128(gauged.mass().units)) }
 
 pub fn round_total(terms: Contract, gauging: Gauging, units: i128) -> Figure {
   terms.rounding(:total).apply(Unrounded.of_units(units)) else fail Refusal.total_too_large(gauging)
@@ -103,12 +115,12 @@ pub proof fn masses_are_unique(
   given: GaugingReadings,
 ) {
   require are_gauged_tanks(a, terms, barge, given), are_gauged_tanks(b, terms, barge, given)
-  claim a.sum(one => one.working.mass.units) == b.sum(one => one.working.mass.units)
+  claim a.sum(one => one.mass().units) == b.sum(one => one.mass().units)
 
-  prove every i in 0..a.size { a[i].working.mass == b[i].working.mass } by {
+  prove every i in 0..a.size { a[i].mass() == b[i].mass() } by {
     prove gauge_tank(terms, barge, :opening, given.tilt, given.tanks[i]) returns one
-      and one.working.mass == a[i].working.mass
-      and one.working.mass == b[i].working.mass
+      and one.mass() == a[i].mass()
+      and one.mass() == b[i].mass()
   }
 }
 
@@ -119,7 +131,7 @@ pub spec fn is_gauged(
   barge: Tables,
   given: GaugingReadings,
 ) -> Bool {
-  masses = gauged.tanks.sum(one => one.working.mass.units)
+  masses = gauged.tanks.sum(one => one.mass().units)
 
   gauged.tilt == given.tilt
     and are_gauged_tanks(gauged.tanks, terms, barge, given)
@@ -135,7 +147,7 @@ pub fn gauge(terms: Contract, barge: Tables, gauging: Gauging, given: GaugingRea
   tanks = given.tanks.map(one => gauge_tank(terms, barge, gauging, given.tilt, one))
   prove every right: Gauged {
     if is_gauged(right, terms, barge, given) {
-      right.tanks.sum(one => one.working.mass.units) == tanks.sum(one => one.working.mass.units)
+      right.tanks.sum(one => one.mass().units) == tanks.sum(one => one.mass().units)
     }
   } by {
     masses_are_unique(right.tanks, tanks, terms, barge, given)

@@ -23,8 +23,8 @@ test "the delivered figure comes from the rounded totals" {
   delivery = deliver(level([("1P", 4000)]), level([("1P", 0)]), whole_tonnes)
 
   // The masses differ by 368.434, so rounding their difference would give 368.
-  expect delivery.opening.tanks[0].working.mass == 368.835
-  expect delivery.closing.tanks[0].working.mass == 0.401
+  expect delivery.opening.tanks[0].mass() == 368.835
+  expect delivery.closing.tanks[0].mass() == 0.401
   expect (delivery.opening.total, delivery.closing.total, delivery.delivered()) == (369, 0, 369)
 }
 

@@ -3,7 +3,7 @@ import ./contract { Contract }
 import ./delivery { Delivery, Gauged, GaugingReadings, Readings, TankDip, is_delivery }
 import ./figure { Figure, Millionths, Step }
 import ./item { Gauging, Label, Reading }
-import ./rerun { Run, cell_at, effect_count, with_dip, with_tilt }
+import ./rerun { Run, cells_of, tank_cells, tilt_cells, with_dip, with_tilt }
 import ./tables { Tables }
 import ./tank { Dip, Tilt }
 
@@ -34,7 +34,7 @@ type Trial {
   mass_units: i128,
 }
   claim is_delivery(@worked, @terms, @barge, @readings)
-  claim @mass_units == @worked.at(@gauging).tanks.sum(one => one.working.mass.units)
+  claim @mass_units == @worked.at(@gauging).tanks.sum(one => one.mass().units)
 
 fn Trial.new(
   terms: Contract,
@@ -58,12 +58,11 @@ spec fn Trial.run(self) -> Run {
 }
 
 fn Trial.effects(self) -> List<Effect> {
-  claim result.size == effect_count(@given())
-  claim every i, effect in result { @run().has_effect(cell_at(@gauging, i), effect) }
+  claim @run().has_effects_at(cells_of(@gauging, @given().tanks), result)
 
   var found = @tilt_effects()
   for tank in 0..@given().tanks.size {
-    invariant found.size == 2 + 3 * tank
+    invariant @run().has_effects_at(cells_of(@gauging, @given().tanks[..tank]), found)
 
     found.append(@tank_effects(tank))
   }
@@ -72,8 +71,7 @@ fn Trial.effects(self) -> List<Effect> {
 }
 
 fn Trial.tilt_effects(self) -> List<Effect> {
-  claim result.size == 2
-  claim every i, effect in result { @run().has_effect(cell_at(@gauging, i), effect) }
+  claim @run().has_effects_at(tilt_cells(@gauging), result)
 
   tilt = @given().tilt
   [
@@ -84,12 +82,10 @@ fn Trial.tilt_effects(self) -> List<Effect> {
 
 fn Trial.tank_effects(self, tank: Size) -> List<Effect> {
   proved require tank < @given().tanks.size
-  claim result.size == 3
-  claim every i, effect in result {
-    @run().has_effect(cell_at(@gauging, 2 + 3 * tank + i), effect)
-  }
+  claim @run().has_effects_at(tank_cells(@gauging, tank, @given().tanks[tank]), result)
 
-  TankDip { name, dip } = @given().tanks[tank]
+  name = @given().tanks[tank].name
+  dip = @given().tanks[tank].dip else return []
   [
     @effect(name, :depth, dip.depth, depth => @change_with(tank, Dip { ..dip, depth })),
     @effect(name, :temperature, dip.temperature, temperature => {
@@ -134,8 +130,8 @@ fn Trial.change_with(self, tank: Size, dip: Dip) -> Millionths? {
     return none
   }
 
-  units = @mass_units - original.working.mass.units + changed.working.mass.units
-  proof @run().one_tank_is_enough(@gauging, tank, changed, units)
+  units = @mass_units - original.mass().units + changed.mass().units
+  proof @run().one_tank_is_enough(@gauging, tank, dip, changed, units)
   total = delivery.round_total(@terms, @gauging, units) catch _ { return none }
   @change_to(total)
 }

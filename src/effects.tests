@@ -8,9 +8,10 @@ fn moved(given: Readings, label: Label, amount: Millionths) -> Readings {
   if label.item == :reading(:list) { gauging.tilt.list += amount }
   for edit one in gauging.tanks {
     if label.tank != one.name { continue }
-    if label.item == :reading(:depth) { one.dip.depth += amount }
-    if label.item == :reading(:temperature) { one.dip.temperature += amount }
-    if label.item == :reading(:density) { one.dip.density += amount }
+    edit dip = one.dip else panic("an empty tank has no reading to step")
+    if label.item == :reading(:depth) { dip.depth += amount }
+    if label.item == :reading(:temperature) { dip.temperature += amount }
+    if label.item == :reading(:density) { dip.density += amount }
   }
 
   changed
@@ -36,15 +37,19 @@ test "each effect is what running again with that reading gives" (
   temperature: Temperature,
   trim: Trim,
   mode: Round,
+  starts_empty: Bool,
 ) {
   terms = contract.parse(contract_text.replace("half_up", mode.name))
   barge = tables.parse(tables_text)
   given = readings.parse(
-    readings_text.replace("1412,44,", "{depth},{temperature},").replace("0.75", "{trim}")
+    readings_text
+      .replace("1412,44,", "{depth},{temperature},")
+      .replace("0.75", "{trim}")
+      .replace("1P,5230,45.5", if starts_empty { "1P,empty," } else { "1P,5230,45.5" })
   )
 
   found = of_each_reading(terms, barge, given, delivery.work_out(terms, barge, given))
-  expect Set.of(found.map(effect => effect.label)).size == 16
+  expect Set.of(found.map(effect => effect.label)).size == if starts_empty { 13 } else { 16 }
   for effect in found {
     lower = moved(given, effect.label, -effect.step)
     higher = moved(given, effect.label, effect.step)

@@ -7,6 +7,9 @@ pub data Entry { label: Label, written: Text, line: Int }
 
 pub fn Entry.mistake(self, message: Str) -> Mistake { Mistake { line: @line, message } }
 
+// Only a depth can say that its tank is empty.
+pub fn Entry.says_empty(self) -> Bool { @label.item == :reading(:depth) and @written == "empty" }
+
 // Returns each figure that's filled in.
 pub fn parse(text: Str) -> List<Entry> {
   claim if succeeds { result.all_distinct(entry => entry.label) }

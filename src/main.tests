@@ -240,3 +240,27 @@ test "the tanks that weren't gauged are named, in the tables' order" with scenar
     expect run_with("1S", "# 1S") == CommandResult { stdout: not_gauged_output }
   })
 }
+
+const stripped_output: Str = embed "../test/expected/stripped.txt"
+const empty_slop_output: Str = embed "../test/expected/empty_slop.txt"
+
+test "a stripped tank has four lines, and no step effects" with scenarios {
+  with_example(() => {
+    expect run_with("1412,44,991.2", "empty,,") == CommandResult { stdout: stripped_output }
+  })
+}
+
+test "no tilt, temperature or density can refuse an empty tank" with scenarios {
+  with_example(() => {
+    write_file("tables", tables_with_slop)
+    opening = readings_text.replace("1S,5185", "slop,empty\n1S,5185")
+    write_file("readings", opening.replace("1412,44,991.2", "empty,25,991.2\nslop,empty,0,0"))
+    expect run_command(command) == CommandResult { stdout: empty_slop_output }
+  })
+}
+
+test "an empty tank still needs a volume table" with scenarios {
+  with_example(() => {
+    expect run_with("1S,", "2P,empty\n1S,") == refused("opening 2P: there's no [volume 2P] table")
+  })
+}

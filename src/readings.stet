@@ -13,6 +13,10 @@ spec fn is_written(entries: [Entry], label: Label, value: Figure) -> Bool {
   any entry in entries { entry.label == label and figure.read(entry.written) == value }
 }
 
+spec fn is_written_empty(entries: [Entry], label: Label) -> Bool {
+  any entry in entries { entry.label == label and entry.written == "empty" }
+}
+
 spec fn label_of(gauging: Gauging, tank: Text?, reading: Reading) -> Label {
   Label { gauging, tank, item: :reading(reading) }
 }
@@ -21,9 +25,13 @@ spec fn are_written(entries: [Entry], gauging: Gauging, given: GaugingReadings) 
   is_written(entries, label_of(gauging, none, :trim), given.tilt.trim)
     and is_written(entries, label_of(gauging, none, :list), given.tilt.list)
     and every one in given.tanks {
-      is_written(entries, label_of(gauging, one.name, :depth), one.dip.depth)
-        and is_written(entries, label_of(gauging, one.name, :temperature), one.dip.temperature)
-        and is_written(entries, label_of(gauging, one.name, :density), one.dip.density)
+      if one.dip is some(dip) {
+        is_written(entries, label_of(gauging, one.name, :depth), dip.depth)
+          and is_written(entries, label_of(gauging, one.name, :temperature), dip.temperature)
+          and is_written(entries, label_of(gauging, one.name, :density), dip.density)
+      } else {
+        is_written_empty(entries, label_of(gauging, one.name, :depth))
+      }
     }
 }
 
@@ -48,7 +56,7 @@ pub fn parse(text: Str) -> Readings {
       and are_written(entries, :closing, result.closing)
   }
 
-  var values = Map<Label, Figure>(), tanks = Set<Text>()
+  var values = Map<Label, Figure>(), empty_depths = Set<Label>(), tanks = Set<Text>()
   written = form.parse(text)
   for done, entry in written {
     invariant every before in written[..done] {
@@ -59,11 +67,18 @@ pub fn parse(text: Str) -> Readings {
       if values.get(label) is some(value) { is_written(written, label, value) }
     }
 
+    invariant every label in empty_depths { is_written_empty(written, label) }
+
     if entry.label.item is not :reading(_) {
       fail entry.mistake("{entry.label.text()} is worked out, so it can't be entered")
     }
 
-    values[entry.label] = input.number(entry.written, entry.line)
+    if entry.says_empty() {
+      empty_depths.add(entry.label)
+    } else {
+      values[entry.label] = input.number(entry.written, entry.line)
+    }
+
     if entry.label.tank is some(name) { tanks.add(name) }
   }
 
@@ -71,18 +86,30 @@ pub fn parse(text: Str) -> Readings {
 
   // Both gaugings need every tank, or all the fuel in one would count as delivered.
   names = tanks.keys()
-  Readings { opening: gather(values, :opening, names), closing: gather(values, :closing, names) }
+  Readings {
+    opening: gather(values, empty_depths, :opening, names),
+    closing: gather(values, empty_depths, :closing, names),
+  }
 }
 
-fn gather(values: Map<Label, Figure>, gauging: Gauging, tanks: [Text]) -> GaugingReadings {
+fn gather(
+  values: Map<Label, Figure>,
+  empty_depths: Set<Label>,
+  gauging: Gauging,
+  tanks: [Text],
+) -> GaugingReadings {
   claim if succeeds { names_of(result) == tanks }
   claim if succeeds {
     values.get(label_of(gauging, none, :trim)) == result.tilt.trim
       and values.get(label_of(gauging, none, :list)) == result.tilt.list
       and every one in result.tanks {
-        values.get(label_of(gauging, one.name, :depth)) == one.dip.depth
-          and values.get(label_of(gauging, one.name, :temperature)) == one.dip.temperature
-          and values.get(label_of(gauging, one.name, :density)) == one.dip.density
+        if one.dip is some(dip) {
+          values.get(label_of(gauging, one.name, :depth)) == dip.depth
+            and values.get(label_of(gauging, one.name, :temperature)) == dip.temperature
+            and values.get(label_of(gauging, one.name, :density)) == dip.density
+        } else {
+          empty_depths.has(label_of(gauging, one.name, :depth))
+        }
       }
   }
 
@@ -92,6 +119,10 @@ fn gather(values: Map<Label, Figure>, gauging: Gauging, tanks: [Text]) -> Gaugin
       list: required(values, gauging, none, :list),
     },
     tanks: tanks.map(name => {
+      if empty_depths.has(Label { gauging, tank: name, item: :reading(:depth) }) {
+        return TankDip { name, dip: none }
+      }
+
       dip = Dip {
         depth: required(values, gauging, name, :depth),
         temperature: required(values, gauging, name, :temperature),

@@ -30,3 +30,30 @@ test "a reading has to be a number" {
 test "an empty form is refused" {
   expect parse("") fails Mistake { message: "no tank is gauged", .. }
 }
+
+test "an empty tank's temperature and density are optional, and aren't kept" {
+  row = each("empty", "empty,,", "empty,44", "empty,,991.2", "empty,-300,0")
+  given = parse(readings_text.replace("1412,44,991.2", row))
+  expect given.closing.tanks[0] == TankDip { name: "1P", dip: none }
+  expect given.opening == parse(readings_text).opening
+}
+
+test "what's given for an empty tank has to be a number" {
+  cell = each("warm", "empty", "1000000", "0.1234567")
+  expect refusal("1412,44,991.2", each("empty,{cell}", "empty,,{cell}"))
+    .starts_with("12: expected a number")
+}
+
+test "only a depth may be empty, and only in lower case" {
+  expect refusal("1412", each("Empty", "EMPTY")).starts_with("12: expected a number")
+  expect refusal("1412,44", "1412,empty").starts_with("12: expected a number")
+  expect refusal("1.6", "empty").starts_with("9: expected a number")
+}
+
+test "an empty tank still needs a row in the other gauging, and the barge's tilt" {
+  expect refusal("1S,1367", "2P,empty\n1S,1367") == "0: opening 2P depth is missing"
+  expect parse("[opening]\ntank,depth\n1P,empty\n[closing]\ntank,depth\n1P,empty") fails Mistake {
+    message: "opening trim is missing",
+    ..,
+  }
+}

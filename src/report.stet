@@ -31,12 +31,12 @@ fn starts_group(previous: Line, line: Line) -> Bool {
 }
 
 fn note(line: Line) -> Text {
-  if line.label.item == :delivered and line.value < 0 {
+  if line.label.item == :delivered and line.value is :number(tonnes) and tonnes < 0 {
     return "the barge gained fuel: are the gaugings swapped?"
   }
 
   match line.source {
-    some(:entry(entry)) if entry == line.value => "table entry"
+    some(:entry(entry)) if line.value == :number(entry) => "table entry"
     some(:entry(entry)) => "table entry {show(entry)}, then rounded"
     some(:interpolated) => "interpolated"
     some(:no_table) => "no table"

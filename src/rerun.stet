@@ -13,20 +13,24 @@ pub spec data Run { terms: Contract, barge: Tables, readings: Readings, worked: 
 // Where a reading is on the form. `tank` is a position, which a trim or a list doesn't use.
 pub spec data Cell { gauging: Gauging, tank: Int, reading: Reading }
 
-pub spec fn effect_count(given: GaugingReadings) -> Int { 2 + 3 * given.tanks.size }
+pub spec fn tilt_cells(gauging: Gauging) -> [Cell] {
+  [Cell { gauging, tank: 0, reading: :trim }, Cell { gauging, tank: 0, reading: :list }]
+}
 
-// A gauging has its trim and list, and then each tank's three readings.
-pub spec fn cell_at(gauging: Gauging, index: Int) -> Cell {
-  if index == 0 { return Cell { gauging, tank: 0, reading: :trim } }
-  if index == 1 { return Cell { gauging, tank: 0, reading: :list } }
+// An empty tank has no reading to step.
+pub spec fn tank_cells(gauging: Gauging, tank: Int, given: TankDip) -> [Cell] {
+  if given.dip is none { return [] }
+  [
+    Cell { gauging, tank, reading: :depth },
+    Cell { gauging, tank, reading: :temperature },
+    Cell { gauging, tank, reading: :density },
+  ]
+}
 
-  reading: Reading = match (index - 2) % 3 {
-    0 => :depth
-    1 => :temperature
-    else => :density
-  }
-
-  Cell { gauging, tank: (index - 2) / 3, reading }
+// A gauging has its trim and list, and then each tank's readings.
+pub spec fn cells_of(gauging: Gauging, tanks: [TankDip]) -> [Cell] {
+  last = tanks.last() else return tilt_cells(gauging)
+  cells_of(gauging, tanks[..tanks.size - 1]) + tank_cells(gauging, tanks.size - 1, last)
 }
 
 spec fn plus(value: Figure, amount: Millionths) -> Figure? {
@@ -47,7 +51,7 @@ spec fn stepped(readings: Readings, cell: Cell, amount: Millionths) -> Readings?
     return with_tilt(readings, cell.gauging, Tilt { ..tilt, list: try plus(tilt.list, amount) })
   }
 
-  dip = (try given.tanks.get(cell.tank)).dip
+  dip = try (try given.tanks.get(cell.tank)).dip
   with_dip(readings, cell.gauging, cell.tank, match cell.reading {
     :depth => Dip { ..dip, depth: try plus(dip.depth, amount) }
     :temperature => Dip { ..dip, temperature: try plus(dip.temperature, amount) }
@@ -99,17 +103,14 @@ pub spec fn Run.has_effect(self, cell: Cell, effect: Effect) -> Bool {
     and @changes_by(stepped(@readings, cell, effect.step), effect.higher)
 }
 
+pub spec fn Run.has_effects_at(self, cells: [Cell], found: [Effect]) -> Bool {
+  found.size == cells.size and every i, effect in found { @has_effect(cells[i], effect) }
+}
+
 // Whether each reading has one effect, in the sheet's order, which is what running again gives.
 pub spec fn Run.has_effects(self, found: [Effect]) -> Bool {
-  closing_start = effect_count(@readings.opening)
-
-  found.size == closing_start + effect_count(@readings.closing) and every i, effect in found {
-    if i < closing_start {
-      @has_effect(cell_at(:opening, i), effect)
-    } else {
-      @has_effect(cell_at(:closing, i - closing_start), effect)
-    }
-  }
+  cells = cells_of(:opening, @readings.opening.tanks) + cells_of(:closing, @readings.closing.tanks)
+  @has_effects_at(cells, found)
 }
 
 // With one tank's dip changed, running again comes down to rounding `units`, which is the old sum
@@ -118,19 +119,20 @@ pub proof fn Run.one_tank_is_enough(
   self,
   gauging: Gauging,
   tank: Size,
+  dip: Dip,
   changed: GaugedTank,
   units: Int,
 ) {
   spec before = @worked.at(gauging)
-  spec entered = with_dip(@readings, gauging, tank, changed.dip)
+  spec entered = with_dip(@readings, gauging, tank, dip)
   spec given = entered.at(gauging)
 
   require is_delivery(@worked, @terms, @barge, @readings), tank < before.tanks.size
   require delivery.is_gauged_tank(changed, @terms, @barge, given.tilt, given.tanks[tank])
   require units
-    == before.tanks.sum(one => one.working.mass.units)
-      - before.tanks[tank].working.mass.units
-      + changed.working.mass.units
+    == before.tanks.sum(one => one.mass().units)
+      - before.tanks[tank].mass().units
+      + changed.mass().units
 
   claim if delivery.work_out(@terms, @barge, entered) returns again {
     @terms.rounding(:total).gives(units, 1, again.at(gauging).total.units)
@@ -145,7 +147,7 @@ pub proof fn Run.one_tank_is_enough(
   tanks = before.tanks.with_item_at(tank, changed)
 
   // These are the tanks that running again gives, and their masses add up to `units`.
-  sum_with(before.tanks, tank, changed, one => one.working.mass.units)
+  sum_with(before.tanks, tank, changed, one => one.mass().units)
   prove delivery.are_gauged_tanks(tanks, @terms, @barge, given)
   if delivery.work_out(@terms, @barge, entered) returns again {
     delivery.masses_are_unique(again.at(gauging).tanks, tanks, @terms, @barge, given)

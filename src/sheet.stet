@@ -5,10 +5,18 @@ import ./figure { Figure, Millionths, Step }
 import ./item { Gauging, Item, Label, Reading, Stage }
 import ./tank { LookedUp, Source }
 
-// `step` sets how many places are printed. `source` is there for a stage that reads a table.
-pub data Line { label: Label, value: Millionths, step: Step, source: Source? = none }
+// Only a depth can be `empty`, which is equal to no number.
+pub type Value = number(Millionths) | empty
 
-pub fn Line.printed(self) -> Text { figure.show(@value, @step) }
+// `step` sets how many places are printed. `source` is there for a stage that reads a table.
+pub data Line { label: Label, value: Value, step: Step, source: Source? = none }
+
+pub fn Line.printed(self) -> Text {
+  match @value {
+    :number(number) => figure.show(number, @step)
+    :empty => "empty"
+  }
+}
 
 spec fn is_total(line: Line, gauging: Gauging) -> Bool {
   line.label.item == :stage(:total) and line.label.gauging == gauging
@@ -18,89 +26,73 @@ pub spec fn has_tank(sheet: [Line], name: Text) -> Bool {
   any line in sheet { line.label.tank == name }
 }
 
-// A tank's three readings, and then its stages in the order that they're worked out.
-spec fn tank_item(position: Int) -> Item {
-  match position {
-    0 => :reading(:depth)
-    1 => :reading(:temperature)
-    2 => :reading(:density)
-    3 => :stage(:trim_correction)
-    4 => :stage(:list_correction)
-    5 => :stage(:corrected_depth)
-    6 => :stage(:observed_volume)
-    7 => :stage(:vcf)
-    8 => :stage(:standard_volume)
-    9 => :stage(:wcf)
-    else => :stage(:mass)
+// What a line has to hold, however many places it's printed with.
+spec data Expected { label: Label, value: Value, source: Source? }
+
+spec fn expected(gauging: Gauging, tank: Text?, item: Item, value: Value) -> Expected {
+  Expected { label: Label { gauging, tank, item }, value, source: none }
+}
+
+spec fn are_shown(sheet: [Line], figures: [Expected]) -> Bool {
+  sheet.size == figures.size and every i, line in sheet {
+    line.label == figures[i].label
+      and line.value == figures[i].value
+      and line.source == figures[i].source
   }
 }
 
-const lines_in_tank = 11
+// A tank's readings, and then its stages in the order that they're worked out.
+spec fn tank_figures(gauging: Gauging, gauged: GaugedTank) -> [Expected] {
+  name = gauged.name
+  :fuel(dip, working) = gauged.contents else return [
+    expected(gauging, name, :reading(:depth), :empty),
+    expected(gauging, name, :stage(:observed_volume), :number(0)),
+    expected(gauging, name, :stage(:standard_volume), :number(0)),
+    expected(gauging, name, :stage(:mass), :number(0)),
+  ]
 
-spec fn shows(line: Line, looked_up: LookedUp) -> Bool {
-  line.value == looked_up.value and line.source == looked_up.source
+  [
+    expected(gauging, name, :reading(:depth), :number(dip.depth)),
+    expected(gauging, name, :reading(:temperature), :number(dip.temperature)),
+    expected(gauging, name, :reading(:density), :number(dip.density)),
+    from_table(gauging, name, :trim_correction, working.trim_correction),
+    from_table(gauging, name, :list_correction, working.list_correction),
+    expected(gauging, name, :stage(:corrected_depth), :number(working.corrected_depth)),
+    from_table(gauging, name, :observed_volume, working.observed_volume),
+    from_table(gauging, name, :vcf, working.vcf),
+    expected(gauging, name, :stage(:standard_volume), :number(working.standard_volume)),
+    expected(gauging, name, :stage(:wcf), :number(working.wcf)),
+    expected(gauging, name, :stage(:mass), :number(working.mass)),
+  ]
 }
 
-// Whether the line has this tank's name, and the figure of its that `item` names.
-spec fn is_tank_line(line: Line, gauging: Gauging, gauged: GaugedTank, item: Item) -> Bool {
-  working = gauged.working
-
-  line.label == Label { gauging, tank: gauged.name, item } and match item {
-    :reading(:depth) => line.value == gauged.dip.depth
-    :reading(:temperature) => line.value == gauged.dip.temperature
-    :reading(:density) => line.value == gauged.dip.density
-    :stage(:trim_correction) => shows(line, working.trim_correction)
-    :stage(:list_correction) => shows(line, working.list_correction)
-    :stage(:corrected_depth) => line.value == working.corrected_depth
-    :stage(:observed_volume) => shows(line, working.observed_volume)
-    :stage(:vcf) => shows(line, working.vcf)
-    :stage(:standard_volume) => line.value == working.standard_volume
-    :stage(:wcf) => line.value == working.wcf
-    :stage(:mass) => line.value == working.mass
-    :reading(:trim | :list) | :stage(:total) | :delivered => false
-  }
+spec fn from_table(gauging: Gauging, tank: Text, stage: Stage, found: LookedUp) -> Expected {
+  Expected { ..expected(gauging, tank, :stage(stage), :number(found.value)), source: found.source }
 }
 
-spec fn is_gauging_line(line: Line, gauging: Gauging, item: Item, value: Figure) -> Bool {
-  line.label == Label { gauging, tank: none, item } and line.value == value
+spec fn figures_of_tanks(gauging: Gauging, tanks: [GaugedTank]) -> [Expected] {
+  last = tanks.last() else return []
+  figures_of_tanks(gauging, tanks[..tanks.size - 1]) + tank_figures(gauging, last)
 }
 
-spec fn line_count(gauged: Gauged) -> Int { 2 + lines_in_tank * gauged.tanks.size + 1 }
-
-// Whether the line belongs at `index` of a gauging, which has its trim and list, then each tank's
-// lines in turn, and then its total.
-spec fn belongs_at(line: Line, index: Int, gauging: Gauging, gauged: Gauged) -> Bool {
-  if index == 0 {
-    return is_gauging_line(line, gauging, :reading(:trim), gauged.tilt.trim)
-  }
-
-  if index == 1 {
-    return is_gauging_line(line, gauging, :reading(:list), gauged.tilt.list)
-  }
-
-  if index == line_count(gauged) - 1 {
-    return is_gauging_line(line, gauging, :stage(:total), gauged.total)
-  }
-
-  gauged.tanks.get((index - 2) / lines_in_tank) is some(one)
-    and is_tank_line(line, gauging, one, tank_item((index - 2) % lines_in_tank))
+// A gauging has its trim and list, then each tank's figures in turn, and then its total.
+spec fn gauging_figures(gauging: Gauging, gauged: Gauged) -> [Expected] {
+  trim = expected(gauging, none, :reading(:trim), :number(gauged.tilt.trim))
+  list = expected(gauging, none, :reading(:list), :number(gauged.tilt.list))
+  total = expected(gauging, none, :stage(:total), :number(gauged.total))
+  [trim, list] + figures_of_tanks(gauging, gauged.tanks) + [total]
 }
 
 // Whether the sheet is the opening gauging, the closing one, and the delivered figure.
 pub spec fn is_sheet_of(sheet: [Line], delivery: Delivery) -> Bool {
-  closing_start = line_count(delivery.opening)
-  last = closing_start + line_count(delivery.closing)
+  figures =
+    gauging_figures(:opening, delivery.opening) + gauging_figures(:closing, delivery.closing)
 
-  sheet.size == last + 1
-    and sheet[last].label == Label { gauging: none, tank: none, item: :delivered }
-    and sheet[last].value.units == delivery.opening.total.units - delivery.closing.total.units
-    and every i in 0..last {
-      if i < closing_start {
-        belongs_at(sheet[i], i, :opening, delivery.opening)
-      } else {
-        belongs_at(sheet[i], i - closing_start, :closing, delivery.closing)
-      }
-    }
+  sheet.last() is some(last)
+    and are_shown(sheet[..sheet.size - 1], figures)
+    and last.label == Label { gauging: none, tank: none, item: :delivered }
+    and last.value is :number(delivered)
+    and delivered.units == delivery.opening.total.units - delivery.closing.total.units
 }
 
 pub fn lines(terms: Contract, delivery: Delivery) -> List<Line> {
@@ -113,24 +105,26 @@ pub fn lines(terms: Contract, delivery: Delivery) -> List<Line> {
 
   // The sheet shows both totals, and it ends with their difference as the delivered figure.
   claim any line in result {
-    is_total(line, :opening) and line.value == delivery.opening.total
+    is_total(line, :opening) and line.value == :number(delivery.opening.total)
   }
 
   claim any line in result {
-    is_total(line, :closing) and line.value == delivery.closing.total
+    is_total(line, :closing) and line.value == :number(delivery.closing.total)
   }
 
   claim result.last() is some(last) and last.label.item == :delivered and every opening in result {
     every closing in result {
       if is_total(opening, :opening) and is_total(closing, :closing) {
-        last.value.units == opening.value.units - closing.value.units
+        (last.value, opening.value, closing.value)
+            is (:number(difference), :number(before), :number(after))
+          and difference.units == before.units - after.units
       }
     }
   }
 
   delivered = Line {
     label: Label.delivered(),
-    value: delivery.delivered(),
+    value: :number(delivery.delivered()),
     step: terms.rounding(:total).step,
   }
 
@@ -140,18 +134,17 @@ pub fn lines(terms: Contract, delivery: Delivery) -> List<Line> {
 }
 
 fn gauging_lines(terms: Contract, gauging: Gauging, gauged: Gauged) -> List<Line> {
-  claim result.size == line_count(gauged)
-  claim every i, line in result { belongs_at(line, i, gauging, gauged) }
+  claim are_shown(result, gauging_figures(gauging, gauged))
   claim any line in result { is_total(line, gauging) }
   claim every line in result {
     line.label.gauging == gauging
-      and if line.label.item == :stage(:total) { line.value == gauged.total }
+      and if line.label.item == :stage(:total) { line.value == :number(gauged.total) }
   }
 
   place = Place { terms, gauging, tank: none }
   var found: List<Line> = [
-    place.reading(:trim, gauged.tilt.trim),
-    place.reading(:list, gauged.tilt.list),
+    place.reading(:trim, :number(gauged.tilt.trim)),
+    place.reading(:list, :number(gauged.tilt.list)),
   ]
   for one in gauged.tanks { found.append(tank_lines(terms, gauging, one)) }
 
@@ -160,18 +153,23 @@ fn gauging_lines(terms: Contract, gauging: Gauging, gauged: Gauged) -> List<Line
 }
 
 fn tank_lines(terms: Contract, gauging: Gauging, gauged: GaugedTank) -> List<Line> {
-  claim result.size == lines_in_tank
-  claim every i, line in result { is_tank_line(line, gauging, gauged, tank_item(i)) }
+  claim are_shown(result, tank_figures(gauging, gauged))
   claim every line in result {
     line.label.gauging == gauging and line.label.item != :stage(:total)
   }
 
   place = Place { terms, gauging, tank: gauged.name }
-  working = gauged.working
+  :fuel(dip, working) = gauged.contents else return [
+    place.reading(:depth, :empty),
+    place.stage(:observed_volume, 0),
+    place.stage(:standard_volume, 0),
+    place.stage(:mass, 0),
+  ]
+
   [
-    place.reading(:depth, gauged.dip.depth),
-    place.reading(:temperature, gauged.dip.temperature),
-    place.reading(:density, gauged.dip.density),
+    place.reading(:depth, :number(dip.depth)),
+    place.reading(:temperature, :number(dip.temperature)),
+    place.reading(:density, :number(dip.density)),
     place.stage(:trim_correction, working.trim_correction.value, working.trim_correction.source),
     place.stage(:list_correction, working.list_correction.value, working.list_correction.source),
     place.stage(:corrected_depth, working.corrected_depth),
@@ -188,10 +186,15 @@ type Place { terms: read Contract, gauging: Gauging, tank: Str? }
 
 fn Place.label(self, item: Item) -> Label { Label { gauging: @gauging, tank: @tank, item } }
 
-fn Place.reading(self, reading: Reading, value: Figure) -> Line {
+fn Place.reading(self, reading: Reading, value: Value) -> Line {
   Line { label: @label(:reading(reading)), value, step: @terms.step(reading) }
 }
 
 fn Place.stage(self, stage: Stage, value: Figure, source: Source? = none) -> Line {
-  Line { label: @label(:stage(stage)), value, step: @terms.rounding(stage).step, source }
+  Line {
+    label: @label(:stage(stage)),
+    value: :number(value),
+    step: @terms.rounding(stage).step,
+    source,
+  }
 }
