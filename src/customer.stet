@@ -11,7 +11,10 @@ pub data Stated { written: Text, value: Value?, line: Int }
 
 pub type Worksheet = Map<Label, Stated>
 
-spec fn value_of(entry: Entry) -> Value? { :number(try Millionths.read(entry.written)) }
+spec fn value_of(entry: Entry) -> Value? {
+  if entry.label.item == :reading(:depth) and entry.written == "empty" { return :empty }
+  :number(try Millionths.read(entry.written))
+}
 
 pub fn parse(text: Str) -> Worksheet {
   // Every figure on their form is kept for the comparison, and there's at least one.
@@ -24,11 +27,7 @@ pub fn parse(text: Str) -> Worksheet {
 
   var theirs = Map<Label, Stated>()
   for entry in form.parse(text) {
-    if not is_number(entry.written) {
-      fail entry.mistake("expected a number, but found \"{entry.written}\"")
-    }
-
-    value = Millionths.read(entry.written).map(number => Value.number(number))
+    value = parse_value(entry)
     theirs[entry.label] = Stated { written: entry.written, value, line: entry.line }
   }
 
@@ -37,6 +36,15 @@ pub fn parse(text: Str) -> Worksheet {
   }
 
   theirs
+}
+
+fn parse_value(entry: Entry) -> Value? {
+  if entry.says_empty() { return :empty }
+  if not is_number(entry.written) {
+    fail entry.mistake("expected a number, but found \"{entry.written}\"")
+  }
+
+  :number(try Millionths.read(entry.written))
 }
 
 // A Decimal can't be read with a longer exponent, so an equal figure would seem to differ.
@@ -59,26 +67,41 @@ spec fn has_label(ours: [Line], label: Label) -> Bool {
   any line in ours { line.label == label }
 }
 
+// Whether the figure is of a tank that we have as empty, in that gauging.
+spec fn is_of_empty_tank(ours: [Line], label: Label) -> Bool {
+  any line in ours {
+    line.value == :empty and line.label == Label { ..label, item: :reading(:depth) }
+  }
+}
+
 // A tank that we didn't gauge comes first, since then the sheets differ before any arithmetic.
 pub fn compare(ours: [Line], theirs: Worksheet) -> Verdict {
   claim match result {
     :agrees => ours.all(line => is_undisputed(line, theirs))
-    :not_on_our_sheet(label, stated) => theirs.get(label) == stated and not has_label(ours, label)
+    :not_on_our_sheet(label, stated) => theirs.get(label) == stated
+      and not has_label(ours, label)
+      and not is_of_empty_tank(ours, label)
     :differs(index, stated) => index < ours.size
       and theirs.get(ours[index].label) == stated
       and stated.value != ours[index].value
       and ours[..index].all(line => is_undisputed(line, theirs))
   }
 
-  // No figure of theirs is passed over on the way to an agreement.
+  // No figure of theirs is passed over on the way to an agreement, unless it's of an empty tank and
+  // we have no line for it.
   claim if result is :agrees {
     every label, stated in theirs {
-      any line in ours { line.label == label and stated.value == line.value }
+      if has_label(ours, label) or not is_of_empty_tank(ours, label) {
+        any line in ours { line.label == label and stated.value == line.value }
+      }
     }
   }
 
   labels = Set.of(ours.map(line => line.label))
+  empty_depths =
+    Set.of(ours.filter_map(line => if line.value is :empty { some(line.label) } else { none }))
   for label, stated in theirs {
+    if empty_depths.has(Label { ..label, item: :reading(:depth) }) { continue }
     if not labels.has(label) { return :not_on_our_sheet(label, stated) }
   }
 

@@ -4,9 +4,9 @@ import ./readings
 import ./samples { contract_text, customer_text, readings_text, tables_text }
 import ./tables
 
-fn verdict(text: Str) -> Verdict {
+fn verdict(text: Str, entered: Str = readings_text) -> Verdict {
   terms = contract.parse(contract_text)
-  worked = delivery.work_out(terms, tables.parse(tables_text), readings.parse(readings_text))
+  worked = delivery.work_out(terms, tables.parse(tables_text), readings.parse(entered))
   compare(sheet.lines(terms, worked), parse(text))
 }
 
@@ -41,4 +41,39 @@ test "a worksheet with no figures, or one that isn't a number, is refused" {
     line: some(2),
     ..,
   }
+}
+
+// The verdict when we have 1P as empty at the closing, which is lines 28 to 31.
+fn stripped_verdict(text: Str) -> Verdict { verdict(text, readings_text.replace("1412", "empty")) }
+
+test "empty agrees with empty, and with no number, whichever side wrote it" {
+  expect stripped_verdict("[closing]\ntank,depth\n1P,empty") == :agrees
+  expect stripped_verdict("[closing]\ntank,depth\n1P,{each("0", "1e-30")}") is :differs(27, _)
+
+  dip_of_zero = readings_text.replace("1412", "0").replace("trim,1.6", "trim,-1")
+  expect verdict("[closing]\ntank,depth\n1P,empty", dip_of_zero) is :differs(27, _)
+}
+
+test "they may write empty only for a depth, and only in lower case" {
+  rows = each(
+    "tank,mass\n1P,empty",
+    "tank,depth,vcf\n1P,empty,empty",
+    "tank,depth\n1P,Empty",
+    "list,0\ntrim,empty",
+  )
+  expect stripped_verdict("[closing]\n{rows}") fails Mistake { line: some(3), .. }
+}
+
+test "an empty tank's volumes and mass are compared" {
+  (name, index) = each(("observed_volume", 28), ("standard_volume", 29), ("mass", 30))
+  expect stripped_verdict("[closing]\ntank,vcf,{name}\n1P,1,0") == :agrees
+  expect stripped_verdict("[closing]\ntank,vcf,{name}\n1P,1,0.412") is :differs(at, _)
+    and at == index
+}
+
+test "figures are passed over only for the tank and the gauging that we have as empty" {
+  expect stripped_verdict("[closing]\ntank,temperature\n1P,1") == :agrees
+  expect stripped_verdict("[opening]\ntank,temperature\n1P,1") is :differs(3, _)
+  expect stripped_verdict("[closing]\ntank,temperature\n1S,1") is :differs(32, _)
+  expect stripped_verdict("[closing]\ntank,depth\n2P,empty") is :not_on_our_sheet(_, _)
 }

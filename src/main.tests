@@ -83,9 +83,9 @@ fn compare_with(worksheet: Str) -> CommandResult {
   run_command("{command} --customer customer")
 }
 
-// The example's sheet, and then this verdict.
-fn judged(exit_code: u8, verdict: [Str]) -> CommandResult {
-  CommandResult { exit_code, stdout: "{example_output}\n{verdict.join("\n")}\n" }
+// The sheet, and then this verdict.
+fn judged(exit_code: u8, verdict: [Str], ours: Str = example_output) -> CommandResult {
+  CommandResult { exit_code, stdout: "{ours}\n{verdict.join("\n")}\n" }
 }
 
 test "the first line that the customer disputes is named, with both figures" with scenarios {
@@ -262,5 +262,39 @@ test "no tilt, temperature or density can refuse an empty tank" with scenarios {
 test "an empty tank still needs a volume table" with scenarios {
   with_example(() => {
     expect run_with("1S,", "2P,empty\n1S,") == refused("opening 2P: there's no [volume 2P] table")
+  })
+}
+
+test "their other figures for an empty tank aren't counted" with scenarios {
+  with_example(() => {
+    write_file("readings", readings_text.replace("1412,44,991.2", "empty,,"))
+    theirs = "[closing]\ntank,depth,temperature,density,vcf,mass\n1P,empty,44,991.2,0.9801,0\n"
+      + "1S,1367,44.5,991.2,0.9797,113.823\n[delivery]\ndelivered,845.58\n"
+    agrees = "The customer's worksheet agrees on all that it gives:"
+    expect compare_with(theirs) == judged(0, ["{agrees} 8 of 44 lines."], stripped_output)
+    expect compare_with("[closing]\ntank,temperature\n1P,44")
+      == judged(0, ["{agrees} 0 of 44 lines.", no_quantity], stripped_output)
+  })
+}
+
+test "a tank that only one side has as empty is disputed at its depth" with scenarios {
+  with_example(() => {
+    expect compare_with("[closing]\ntank,depth\n1P,1412\n1S,empty\n") == judged(1, [
+      "The customer's worksheet first disagrees at line 39, closing 1S depth:",
+      "  ours     1367",
+      "  theirs  empty  (line 4 of their file)",
+      "It leaves out 37 earlier lines, which couldn't be compared.",
+    ])
+
+    write_file("readings", readings_text.replace("1412,44,991.2", "empty,,"))
+    theirs =
+      "[closing]\ntank,depth,temperature,density\n1P,0,44,991.2\n[delivery]\ndelivered,845.58"
+    verdict = [
+      "The customer's worksheet first disagrees at line 28, closing 1P depth:",
+      "  ours    empty",
+      "  theirs      0  (line 3 of their file)",
+      "It leaves out 27 earlier lines, which couldn't be compared.",
+    ]
+    expect compare_with(theirs) == judged(1, verdict, stripped_output)
   })
 }

@@ -82,8 +82,9 @@ pub fn comparison(verdict: Verdict, ours: [Line], theirs: Worksheet) -> Text {
 }
 
 fn agreement(ours: [Line], theirs: Worksheet) -> Text {
+  compared = ours.size - customer.count_left_out(ours, theirs)
   verdict =
-    "The customer's worksheet agrees on all that it gives: {theirs.size} of {ours.size} lines.\n"
+    "The customer's worksheet agrees on all that it gives: {compared} of {ours.size} lines.\n"
   if theirs.has(Label.delivered()) { return verdict }
   verdict + "It gives no delivered figure, so the quantity isn't agreed yet.\n"
 }
