@@ -31,3 +31,10 @@ deliver() {
 
 deliver 30 1
 deliver 5000 1000
+
+# Of those 5,000 tanks, the odd ones are left out and the even ones are stripped.
+sed '/^T[0-9]*[13579],/d; s/,3321,/,empty,/' readings.csv > stripped.csv
+"$PROGRAM" tables.csv contract.csv stripped.csv --customer stripped.csv > out
+grep -Eq 'delivered +108025\.00  t' out
+test "$(grep -c '^Not gauged' out)" = 2500
+grep -q 'agrees on all that it gives: 10004 of 37507 lines' out

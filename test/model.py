@@ -29,6 +29,7 @@ ROUNDING_STEPS = {
     "total": ["0.001", "0.05", "1"],
 }
 READING_STEPS = {"trim": "0.05", "list": "0.1", "depth": "1", "temperature": "0.5", "density": "0.1"}
+EMPTY = "empty"
 EFFECTS_TITLE = "Change in the delivered mass"
 
 # How often each kind of case came up, so that none can drop out of the draw unnoticed.
@@ -45,7 +46,11 @@ def as_decimal(value):
 
 
 def text(value):
-    return format(as_decimal(Fraction(value)), "f")
+    return value if value in [EMPTY, ""] else format(as_decimal(Fraction(value)), "f")
+
+
+def value_of(cell):
+    return cell if cell in [EMPTY, "refused"] else Fraction(cell)
 
 
 def interpolate(points, x):
@@ -98,6 +103,9 @@ def work_out(tables, terms, readings):
         total = 0
         for tank in tank_names(readings):
             at = f"{gauging} {tank}"
+            if reading(at, "depth") == EMPTY:
+                sheet.update({f"{at} {name}": Fraction(0) for name in ["observed_volume", "standard_volume", "mass"]})
+                continue
             depth, temperature, density = [reading(at, n) for n in ["depth", "temperature", "density"]]
             is_by_trim = has_trim_columns(tables, tank)
             for_trim = 0 if is_by_trim else tilt_correction(tables, tank, at, depth, "trim", trim)
@@ -130,6 +138,10 @@ def effect(tables, terms, readings, delivered, label, sign):
 
 def tank_names(readings):
     return [label.split()[1] for label in readings if label.startswith("opening") and label.endswith("depth")]
+
+
+def is_of_empty_tank(sheet, label):
+    return sheet.get(f"{label.rpartition(' ')[0]} depth") == EMPTY
 
 
 def not_gauged(tables, readings):
@@ -187,6 +199,14 @@ def make_up(rng):
         tank = rng.choice(gauged)
         tables[f"volume {tank}"][Fraction(5900)] = tables[f"volume {tank}"].pop(6000)
         readings[f"opening {tank} depth"] = 5900 + number(0.1, 2, 10)
+
+    # Some barges have empty tanks, whose other readings may be blank or outside every table.
+    share = rng.choice([0, 0, 0.3, 0.7])
+    for at in [f"{gauging} {tank}" for gauging in ["opening", "closing"] for tank in gauged]:
+        if rng.random() < share:
+            readings[f"{at} depth"] = EMPTY
+            for label in [f"{at} temperature", f"{at} density"]:
+                readings[label] = rng.choice([readings[label], "", Fraction(0)])
     return dict(rng.sample(list(tables.items()), len(tables))), terms, readings
 
 
@@ -199,7 +219,15 @@ def make_up_customer(rng, case, ours):
         with contextlib.suppress(Refused):
             theirs = work_out(tables, own_terms, readings)
     for label in rng.sample(list(ours), rng.choice([0, 0, 1, 3])):  # They slip in copying a figure.
-        theirs[label] += rng.choice([-1, 1]) * Fraction(rng.choice(["1e-12", "0.000001", "0.01", "1", "1e20"]))
+        slip = rng.choice([-1, 1]) * Fraction(rng.choice(["1e-12", "0.000001", "0.01", "1", "1e20"]))
+        theirs[label] = slip if theirs[label] == EMPTY else theirs[label] + slip
+    for at in [label.removesuffix(" depth") for label in ours if label.endswith(" depth")]:
+        is_empty = ours[f"{at} depth"] == EMPTY
+        if rng.random() < 0.04:  # Only one side has the tank as empty.
+            theirs[f"{at} depth"] = Fraction(0) if is_empty else EMPTY
+        if is_empty:  # They give figures that we have no line for.
+            names = ["temperature", "density", "trim_correction", "list_correction", "corrected_depth", "vcf", "wcf"]
+            theirs.update({f"{at} {name}": Fraction(44) for name in rng.sample(names, rng.randint(0, 3))})
     if rng.random() < 0.1:
         theirs["delivered"] += Fraction("0.001")
 
@@ -213,6 +241,8 @@ def make_up_customer(rng, case, ours):
 def write_customer(rng, theirs):
     """Writes the figures in any order and spelling. Returns each one's spelling and line, in order."""
     def spell(value):
+        if value == EMPTY:
+            return value
         return rng.choice([text(value), f"{as_decimal(value):+.15f}", f"{text(value * 1000)}E-3"])
 
     def shuffled(items):
@@ -245,7 +275,7 @@ def write_customer(rng, theirs):
 def judge(ours, printed, theirs, stated):
     """Returns the kind of verdict, the exit code, and the verdict's words."""
     for label, (written, line) in stated.items():
-        if label not in ours:
+        if label not in ours and not is_of_empty_tank(ours, label):
             words = f"first disagrees at a tank that we didn't gauge. Line {line} of their file has {label} {written}."
             return "a tank that we didn't gauge", 1, words
 
@@ -258,9 +288,13 @@ def judge(ours, printed, theirs, stated):
             words = f"first disagrees at line {number}, {label}: ours {printed[label]} theirs {written} (line {line} of their file)"
             if left_out:
                 words += f" It leaves out {left_out} earlier line{'s' * (left_out > 1)}, which couldn't be compared."
+            if EMPTY in [ours[label], theirs[label]]:
+                return f"only {'ours' if ours[label] == EMPTY else 'theirs'} is empty", 1, words
             return f"differs at {label.split()[-1]}", 1, words
 
-    words = f"agrees on all that it gives: {len(theirs)} of {len(ours)} lines."
+    compared = [label for label in theirs if label in ours]
+    seen["agrees, with figures passed over"] += len(compared) < len(theirs)
+    words = f"agrees on all that it gives: {len(compared)} of {len(ours)} lines."
     if "delivered" not in theirs:
         return "agrees with no quantity", 0, f"{words} It gives no delivered figure, so the quantity isn't agreed yet."
     return "agrees in part" if left_out else "agrees in full", 0, words
@@ -338,24 +372,28 @@ def check(seed):
     assert result.returncode == 0, (seed, result.stderr)
     sheet, warnings, effects = split_output(result.stdout)
     assert warnings == not_gauged(tables, readings), seed
-    assert [(row[1], Fraction(row[2])) for row in cells_of(sheet, 1)] == list(expected.items()), seed
+    assert [(row[1], value_of(row[2])) for row in cells_of(sheet, 1)] == list(expected.items()), seed
 
-    printed = [[row[0]] + [c if c == "refused" else Fraction(c) for c in row[2:]] for row in cells_of(effects, 2)]
-    changes = [[label] + [effect(*case, expected["delivered"], label, sign) for sign in [-1, 1]] for label in readings]
+    printed = [[row[0]] + [value_of(c) for c in row[2:]] for row in cells_of(effects, 2)]
+    stepped = [label for label in readings if not is_of_empty_tank(expected, label)]
+    changes = [[label] + [effect(*case, expected["delivered"], label, sign) for sign in [-1, 1]] for label in stepped]
     assert printed == changes, seed
 
     for _ in range(4):
         check_customer(seed, rng, case, expected, result.stdout)
 
     seen["worked out"] += 1
-    tanks = tank_names(readings)
+    empty = [t for t in tank_names(readings) if readings[f"opening {t} depth"] == EMPTY]
+    tanks = [t for t in tank_names(readings) if t not in empty]
+    seen["every tank empty"] += not tanks
+    seen["empty in both gaugings"] += any(readings[f"closing {t} depth"] == EMPTY for t in empty)
     seen[f"{warnings.count('Not gauged')} not gauged"] += 1
     seen["dip that the tilt brings in"] += any(readings[f"opening {t} depth"] > max(tables[f"volume {t}"]) for t in tanks)
     seen["level, with no trim table"] += any(f"trim {t}" not in tables and not has_trim_columns(tables, t) for t in tanks)
     seen["level, with no list table"] += any(f"list {t}" not in tables for t in tanks)
 
 
-for seed in range(500):
+for seed in range(1000):
     check(seed)
 
 kinds = [f"{name} outside" for name in [*READING_STEPS, "corrected_depth"]]
@@ -364,4 +402,6 @@ kinds += ["no trim table", "no list table", "level, with no trim table", "level,
 kinds += [f"differs at {name}" for name in [*READING_STEPS, *ROUNDING_STEPS, "delivered"]]
 kinds += ["agrees in full", "agrees in part", "agrees with no quantity", "a tank that we didn't gauge", "no figures"]
 kinds += [f"{count} not gauged" for count in range(4)]
+kinds += ["every tank empty", "empty in both gaugings"]
+kinds += ["only ours is empty", "only theirs is empty", "agrees, with figures passed over"]
 assert seen["worked out"] >= 200 and all(seen[kind] >= 5 for kind in kinds), seen
