@@ -3,7 +3,7 @@ import ./contract { Contract }
 import ./delivery { Delivery, Gauged, GaugedTank }
 import ./figure { Figure, Millionths, Step }
 import ./item { Gauging, Item, Label, Reading, Stage }
-import ./tank { LookedUp, Source }
+import ./tank { LookedUp, Source, Tilt }
 
 // Only a depth can be `empty`, which is equal to no number.
 pub type Value = number(Millionths) | empty
@@ -24,6 +24,10 @@ spec fn is_total(line: Line, gauging: Gauging) -> Bool {
 
 pub spec fn has_tank(sheet: [Line], name: Text) -> Bool {
   any line in sheet { line.label.tank == name }
+}
+
+spec fn is_among(name: Text, tanks: [GaugedTank]) -> Bool {
+  any one in tanks { one.name == name }
 }
 
 // What a line has to hold, however many places it's printed with.
@@ -70,17 +74,19 @@ spec fn from_table(gauging: Gauging, tank: Text, stage: Stage, found: LookedUp) 
   Expected { ..expected(gauging, tank, :stage(stage), :number(found.value)), source: found.source }
 }
 
-spec fn figures_of_tanks(gauging: Gauging, tanks: [GaugedTank]) -> [Expected] {
-  last = tanks.last() else return []
-  figures_of_tanks(gauging, tanks[..tanks.size - 1]) + tank_figures(gauging, last)
+// A gauging starts with its trim and list, and then has each tank's figures in turn.
+spec fn figures_before_total(gauging: Gauging, tilt: Tilt, tanks: [GaugedTank]) -> [Expected] {
+  last = tanks.last() else return [
+    expected(gauging, none, :reading(:trim), :number(tilt.trim)),
+    expected(gauging, none, :reading(:list), :number(tilt.list)),
+  ]
+
+  figures_before_total(gauging, tilt, tanks[..tanks.size - 1]) + tank_figures(gauging, last)
 }
 
-// A gauging has its trim and list, then each tank's figures in turn, and then its total.
 spec fn gauging_figures(gauging: Gauging, gauged: Gauged) -> [Expected] {
-  trim = expected(gauging, none, :reading(:trim), :number(gauged.tilt.trim))
-  list = expected(gauging, none, :reading(:list), :number(gauged.tilt.list))
-  total = expected(gauging, none, :stage(:total), :number(gauged.total))
-  [trim, list] + figures_of_tanks(gauging, gauged.tanks) + [total]
+  figures_before_total(gauging, gauged.tilt, gauged.tanks)
+    + [expected(gauging, none, :stage(:total), :number(gauged.total))]
 }
 
 // Whether the sheet is the opening gauging, the closing one, and the delivered figure.
@@ -101,6 +107,12 @@ pub fn lines(terms: Contract, delivery: Delivery) -> List<Line> {
   // A customer's figure is never held against two of ours.
   claim if delivery.opening.has_distinct_tanks() and delivery.closing.has_distinct_tanks() {
     result.all_distinct(line => line.label)
+  }
+
+  // A tank is on the sheet just when it was gauged.
+  claim every name: Text {
+    has_tank(result, name)
+      == (is_among(name, delivery.opening.tanks) or is_among(name, delivery.closing.tanks))
   }
 
   // The sheet shows both totals, and it ends with their difference as the delivered figure.
@@ -135,6 +147,8 @@ pub fn lines(terms: Contract, delivery: Delivery) -> List<Line> {
 
 fn gauging_lines(terms: Contract, gauging: Gauging, gauged: Gauged) -> List<Line> {
   claim are_shown(result, gauging_figures(gauging, gauged))
+  claim every name: Text { has_tank(result, name) == is_among(name, gauged.tanks) }
+  claim if gauged.has_distinct_tanks() { result.all_distinct(line => line.label) }
   claim any line in result { is_total(line, gauging) }
   claim every line in result {
     line.label.gauging == gauging
@@ -146,7 +160,16 @@ fn gauging_lines(terms: Contract, gauging: Gauging, gauged: Gauged) -> List<Line
     place.reading(:trim, :number(gauged.tilt.trim)),
     place.reading(:list, :number(gauged.tilt.list)),
   ]
-  for one in gauged.tanks { found.append(tank_lines(terms, gauging, one)) }
+  for done, one in gauged.tanks {
+    invariant are_shown(found, figures_before_total(gauging, gauged.tilt, gauged.tanks[..done]))
+    invariant every name: Text {
+      has_tank(found, name) == is_among(name, gauged.tanks[..done])
+    }
+
+    invariant if gauged.has_distinct_tanks() { found.all_distinct(line => line.label) }
+
+    found.append(tank_lines(terms, gauging, one))
+  }
 
   found.push(place.stage(:total, gauged.total))
   found
@@ -154,8 +177,11 @@ fn gauging_lines(terms: Contract, gauging: Gauging, gauged: Gauged) -> List<Line
 
 fn tank_lines(terms: Contract, gauging: Gauging, gauged: GaugedTank) -> List<Line> {
   claim are_shown(result, tank_figures(gauging, gauged))
+  claim has_tank(result, gauged.name) and result.all_distinct(line => line.label)
   claim every line in result {
-    line.label.gauging == gauging and line.label.item != :stage(:total)
+    line.label.gauging == gauging
+      and line.label.tank == gauged.name
+      and line.label.item != :stage(:total)
   }
 
   place = Place { terms, gauging, tank: gauged.name }
