@@ -144,6 +144,13 @@ pub fn gauge(terms: Contract, barge: Tables, gauging: Gauging, given: GaugingRea
     if is_gauged(right, terms, barge, given) { succeeds and result.total == right.total }
   }
 
+  // No tank's figures depend on another tank's readings.
+  claim if succeeds {
+    every i, one in given.tanks {
+      result.tanks[i] == gauge_tank(terms, barge, gauging, given.tilt, one)
+    }
+  }
+
   tanks = given.tanks.map(one => gauge_tank(terms, barge, gauging, given.tilt, one))
   prove every right: Gauged {
     if is_gauged(right, terms, barge, given) {
@@ -179,5 +186,35 @@ pub fn work_out(terms: Contract, barge: Tables, readings: Readings) -> Delivery 
   Delivery {
     opening: gauge(terms, barge, :opening, readings.opening),
     closing: gauge(terms, barge, :closing, readings.closing),
+  }
+}
+
+// An empty tank adds nothing to its gauging's total, changes no figure of another tank, and can't
+// get the gauging refused: all comes out as it would without that tank.
+pub proof fn empty_tank_changes_nothing(
+  terms: Contract,
+  barge: Tables,
+  gauging: Gauging,
+  given: GaugingReadings,
+  at: Size,
+) {
+  spec others = GaugingReadings { ..given, tanks: given.tanks.without(at) }
+
+  require at < given.tanks.size, given.tanks[at].dip is none, barge.tanks.has(given.tanks[at].name)
+
+  claim if gauge(terms, barge, gauging, others) returns rest {
+    gauge(terms, barge, gauging, given) returns whole
+      and whole.total == rest.total
+      and whole.tanks.without(at) == rest.tanks
+  }
+
+  if gauge(terms, barge, gauging, others) returns rest {
+    // Putting the empty tank back gives a right answer, and a right answer is never refused.
+    stripped = GaugedTank { name: given.tanks[at].name, contents: :empty }
+    tanks = rest.tanks[..at] + [stripped] + rest.tanks[at..]
+    prove tanks.without(at) == rest.tanks
+    sum_without(tanks, at, one => one.mass().units)
+    prove are_gauged_tanks(tanks, terms, barge, given)
+    prove is_gauged(Gauged { ..rest, tanks }, terms, barge, given)
   }
 }
