@@ -212,9 +212,6 @@ pub proof fn empty_tank_changes_nothing(
     // Putting the empty tank back gives a right answer, and a right answer is never refused.
     stripped = GaugedTank { name: given.tanks[at].name, contents: :empty }
     tanks = rest.tanks[..at] + [stripped] + rest.tanks[at..]
-    prove tanks.without(at) == rest.tanks
-    sum_without(tanks, at, one => one.mass().units)
-    prove are_gauged_tanks(tanks, terms, barge, given)
     prove is_gauged(Gauged { ..rest, tanks }, terms, barge, given)
   }
 }

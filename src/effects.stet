@@ -61,11 +61,7 @@ fn Trial.effects(self) -> List<Effect> {
   claim @run().has_effects_at(cells_of(@gauging, @given().tanks), result)
 
   var found = @tilt_effects()
-  for tank in 0..@given().tanks.size {
-    invariant @run().has_effects_at(cells_of(@gauging, @given().tanks[..tank]), found)
-
-    found.append(@tank_effects(tank))
-  }
+  for tank in 0..@given().tanks.size { found.append(@tank_effects(tank)) }
 
   found
 }
