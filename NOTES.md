@@ -2,9 +2,9 @@
 
 ## Open questions about the spec
 
-1. **What if none of the customer's figures can be compared?** A worksheet that gives only, say, the
-   temperature of a tank that we have as empty "agrees" on 0 lines, with exit code 0, and is told
-   that the quantity isn't agreed yet. The alternative is to refuse it, like one with no figures.
+1. **Is a customer's reading outside a table if it's only outside by its seventh place?** In a
+   reconciliation, their temperature of 60.0000004 is put in as 60, so a table that ends at 60 is read
+   on its last entry, and the departure has a worth. The alternative is `refused`.
 
 ## Rules that must always hold
 
@@ -20,6 +20,10 @@
 9. A delivery that can be worked out by these rules is never refused.
 10. Every tank in the tables is either on the sheet or named as not gauged, and never both.
 11. An empty tank adds nothing to its gauging's total, and changes no figure of another tank.
+12. A reconciliation's worths add up exactly to its change. It ends on the customer's own delivered
+    figure, whenever they give one that's below a million with at most six places.
+13. If the verdict names a line, that's the first departure. A worksheet that agrees has none.
+14. No worth comes from reading outside a table.
 
 ## Other rules
 
@@ -62,12 +66,21 @@
   They may have any number of places, but an exponent of more than three digits is refused.
 - `empty` agrees only with `empty`, and not with 0, whichever side wrote it.
 - For a tank that we have as empty, the customer's figures beyond its four lines have to be numbers,
-  but are neither compared nor counted.
+  but the verdict neither compares nor counts them.
 - A line that the customer leaves out is no disagreement, and the verdict says how much was
-  compared. A worksheet with no figures is refused.
+  compared. A worksheet with no figures is refused, and so is one whose only figures are those that
+  are passed over for our empty tanks.
 - An agreement with no delivered figure says that the quantity isn't agreed yet, and exits with 0.
 - One worksheet is compared in a run, so a second `--customer` is refused.
 - A tank of the customer's that we didn't gauge is reported ahead of any line. That includes
   their `1s` for 1S, or a row `Total,959.40`.
 - Tank names are matched exactly, including case. A tank can't be called tank, trim, list, total or
   delivered, or have a name that reads as a comment or a heading.
+- A customer's figure reaches a million if it does so with either sign, once it's rounded to six
+  places. So 999999.9999995 is `refused` in a reconciliation.
+- The temperature and density that come with their dip for our `empty` are rounded to six places
+  too, and the dip is `refused` if either reaches a million.
+- A figure that's put in needn't be plausible: a negative vcf or mass gets a worth. The running
+  delivered figure is neither a stage nor a total, so it may pass a million.
+- A departure is tried with our own later readings. So their trim is `refused` if it takes our dip
+  outside a table, even where their own dip, further down, would be inside.
