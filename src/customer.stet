@@ -16,9 +16,13 @@ spec fn value_of(entry: Entry) -> Value? {
   :number(try Millionths.read(entry.written))
 }
 
-pub fn parse(text: Str) -> Worksheet {
-  // Every figure on their form is kept for the comparison, and there's at least one.
-  claim if succeeds { not result.is_empty() }
+pub fn parse(text: Str, ours: [Line]) -> Worksheet {
+  // There's at least one figure that the comparison won't pass over.
+  claim if succeeds {
+    any label, _ in result { has_label(ours, label) or not is_of_empty_tank(ours, label) }
+  }
+
+  // Every figure on their form is kept for the comparison.
   claim if succeeds and form.parse(text) returns entries {
     every entry in entries {
       result.get(entry.label) is some(stated) and stated.value == value_of(entry)
@@ -31,11 +35,21 @@ pub fn parse(text: Str) -> Worksheet {
     theirs[entry.label] = Stated { written: entry.written, value, line: entry.line }
   }
 
-  if theirs.is_empty() {
+  if is_all_passed_over(ours, theirs) {
     fail Mistake { line: none, message: "there are no figures to compare" }
   }
 
   theirs
+}
+
+fn is_all_passed_over(ours: [Line], theirs: Worksheet) -> Bool {
+  empty_depths = empty_depths_of(ours)
+  theirs.all((label, _) => empty_depths.has(Label { ..label, item: :reading(:depth) }))
+    and not ours.any(line => theirs.has(line.label))
+}
+
+fn empty_depths_of(ours: [Line]) -> Set<Label> {
+  Set.of(ours.filter_map(line => if line.value is :empty { some(line.label) } else { none }))
 }
 
 fn parse_value(entry: Entry) -> Value? {
@@ -98,8 +112,7 @@ pub fn compare(ours: [Line], theirs: Worksheet) -> Verdict {
   }
 
   labels = Set.of(ours.map(line => line.label))
-  empty_depths =
-    Set.of(ours.filter_map(line => if line.value is :empty { some(line.label) } else { none }))
+  empty_depths = empty_depths_of(ours)
   for label, stated in theirs {
     if empty_depths.has(Label { ..label, item: :reading(:depth) }) { continue }
     if not labels.has(label) { return :not_on_our_sheet(label, stated) }

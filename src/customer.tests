@@ -7,7 +7,8 @@ import ./tables
 fn verdict(text: Str, entered: Str = readings_text) -> Verdict {
   terms = contract.parse(contract_text)
   worked = delivery.work_out(terms, tables.parse(tables_text), readings.parse(entered))
-  compare(sheet.lines(terms, worked), parse(text))
+  ours = sheet.lines(terms, worked)
+  compare(ours, parse(text, ours))
 }
 
 test "the cause is named, and not the figures that follow from it" {
@@ -36,8 +37,8 @@ test "a tank that we didn't gauge is a disagreement, even where the totals match
 }
 
 test "a worksheet with no figures, or one that isn't a number, is refused" {
-  expect parse("[opening]") fails Mistake { line: none, .. }
-  expect parse("[opening]\ntotal,{each("n/a", "NaN", "inf", "1e400")}") fails Mistake {
+  expect verdict("[opening]") fails Mistake { line: none, .. }
+  expect verdict("[opening]\ntotal,{each("n/a", "NaN", "inf", "1e400")}") fails Mistake {
     line: some(2),
     ..,
   }
@@ -72,8 +73,15 @@ test "an empty tank's volumes and mass are compared" {
 }
 
 test "figures are passed over only for the tank and the gauging that we have as empty" {
-  expect stripped_verdict("[closing]\ntank,temperature\n1P,1") == :agrees
+  expect stripped_verdict("[closing]\nlist,0\ntank,temperature\n1P,1") == :agrees
   expect stripped_verdict("[opening]\ntank,temperature\n1P,1") is :differs(3, _)
   expect stripped_verdict("[closing]\ntank,temperature\n1S,1") is :differs(32, _)
   expect stripped_verdict("[closing]\ntank,depth\n2P,empty") is :not_on_our_sheet(_, _)
+}
+
+test "a worksheet is refused if all of it is passed over, but not if any of it counts" {
+  passed_over = "[closing]\ntank,temperature,vcf,mass\n1P,44,0.9801"
+  expect stripped_verdict(passed_over) fails Mistake { line: none, .. }
+  expect stripped_verdict("{passed_over},0") == :agrees
+  expect stripped_verdict("{passed_over}\n2P,44") is :not_on_our_sheet(_, _)
 }

@@ -109,7 +109,7 @@ fn run(options: Options) -> Outcome {
     + report.step_effects(step_effects, terms.rounding(:total).step)
 
   file = options.customer else return Outcome { output, is_disputed: false }
-  theirs = load(file, text => customer.parse(text))
+  theirs = load(file, text => customer.parse(text, ours))
   verdict = customer.compare(ours, theirs)
   Outcome {
     output: output + "\n" + report.comparison(verdict, ours, theirs),

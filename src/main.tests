@@ -272,8 +272,8 @@ test "their other figures for an empty tank aren't counted" with scenarios {
       + "1S,1367,44.5,991.2,0.9797,113.823\n[delivery]\ndelivered,845.58\n"
     agrees = "The customer's worksheet agrees on all that it gives:"
     expect compare_with(theirs) == judged(0, ["{agrees} 8 of 44 lines."], stripped_output)
-    expect compare_with("[closing]\ntank,temperature\n1P,44")
-      == judged(0, ["{agrees} 0 of 44 lines.", no_quantity], stripped_output)
+    expect compare_with("[closing]\ntank,temperature{each("\n1P,44", ",vcf\n1P,44,0.9801")}")
+      == refused("customer: there are no figures to compare")
   })
 }
 

@@ -342,10 +342,10 @@ def check_customer(seed, rng, case, ours, output):
     theirs = make_up_customer(rng, case, ours)
     stated = write_customer(rng, theirs)
     result = run("--customer", "customer")
-    if not theirs:
+    if all(label not in ours and is_of_empty_tank(ours, label) for label in theirs):
         refusal = (2, "", "barge: customer: there are no figures to compare\n")
         assert (result.returncode, result.stdout, result.stderr) == refusal, seed
-        seen["no figures"] += 1
+        seen["only figures that are passed over" if theirs else "no figures"] += 1
         return
 
     printed = {row[1]: row[2] for row in cells_of(split_output(output)[0], 1)}
@@ -404,4 +404,5 @@ kinds += ["agrees in full", "agrees in part", "agrees with no quantity", "a tank
 kinds += [f"{count} not gauged" for count in range(4)]
 kinds += ["every tank empty", "empty in both gaugings"]
 kinds += ["only ours is empty", "only theirs is empty", "agrees, with figures passed over"]
+kinds += ["only figures that are passed over"]
 assert seen["worked out"] >= 200 and all(seen[kind] >= 5 for kind in kinds), seen
