@@ -10,6 +10,28 @@ pub const units_in_one = 1_000_000
 
 pub fn read(text: Str) -> Figure? { Figure.of(try Millionths.read(text)) }
 
+const to_six_places = Rounding { step: 0.000001, mode: :half_up }
+
+// Reads a number that may have any number of places, and rounds it to six, half_up. Returns none if
+// it then reaches a million.
+pub fn read_rounded(text: Str) -> Figure? {
+  lower = text.lower_ascii()
+  (mantissa, exponent) = lower.cut('e')
+  power = try i16.of(try (exponent else "0").to_int())
+  (whole, fraction) = mantissa.trim_chars(ascii_set("+-")).cut('.')
+  digits = whole + (fraction else "")
+
+  // No digit after the seventh place can change which way it rounds.
+  var tenths_of_unit = 0
+  for at in 0..whole.size + power + 7 {
+    digit = try (digits.get(at) else '0').to_digit(10)
+    tenths_of_unit = try (try tenths_of_unit.checked_mul(10)).checked_add(digit)
+  }
+
+  sign: i128 = if mantissa.starts_with("-") { -1 } else { 1 }
+  to_six_places.apply(Unrounded { numerator: sign * tenths_of_unit, denominator: 10 })
+}
+
 // Writes `value` with as many places as `step` has. It adds places rather than drop a digit.
 pub fn show(value: Millionths, step: Step = 1) -> Text {
   (whole, fraction) = split_at_point(value)

@@ -8,6 +8,30 @@ test read {
   ""          => none
 }
 
+test read_rounded {
+  "482.8402549"                  => 482.840255
+  "0.0000005"                    => 0.000001
+  "-0.0000005"                   => -0.000001
+  "0.00000049999999999999999999" => 0
+  "+.97910000001"                => 0.9791
+  "4828402545E-7"                => 482.840255
+  "0.00000000012345675e9"        => 0.123457
+  "5.e2"                         => 500
+  "9e-999"                       => 0
+  "0e999"                        => 0
+  "999999.99999949"              => 999_999.999999
+  "999999.9999995"               => none
+  "-1000000"                     => none
+  "1e300"                        => none
+}
+
+type TwelvePlaces = Decimal(12)
+
+test "a long number is rounded the same wherever its point is" (value: TwelvePlaces) {
+  expected = Figure.of(Millionths.from_decimal(value, :half_up) else panic("it has fewer digits"))
+  expect read_rounded(each(value.text(), "{value.units}e-12", "{value.units}000E-15")) == expected
+}
+
 test show {
   12.5, 0.001  => "12.500"
   -0.25, 0.1   => "-0.25"
