@@ -60,7 +60,7 @@ pub spec fn is_gauged_tank(
     and match gauged.contents {
       :empty => given.dip is none and gauged.mass() == 0
       :fuel(dip, working) => given.dip == dip
-        and tank.is_worked_out(working, terms, own_tables, barge.vcf, tilt, dip)
+        and tank.is_worked_out(working, terms, own_tables, barge.vcf, tilt, dip, Map())
         and gauged.mass() == working.mass
     }
 }

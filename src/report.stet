@@ -41,7 +41,7 @@ fn note(line: Line) -> Text {
     some(:interpolated) => "interpolated"
     some(:no_table) => "no table"
     some(:in_volume_table) => "the volume table allows for trim"
-    none => ""
+    some(:put_in) | none => ""
   }
 }
 

@@ -11,7 +11,7 @@ pub data Tilt { trim: Figure, list: Figure }
 pub data Dip { depth: Figure, temperature: Figure, density: Figure }
 
 // `entry` holds the table's own figure, as it was before the stage was rounded.
-pub type Source = entry(Figure) | interpolated | no_table | in_volume_table
+pub type Source = entry(Figure) | interpolated | no_table | in_volume_table | put_in
 pub data LookedUp { value: Figure, source: Source }
 
 pub data Working {
@@ -23,6 +23,14 @@ pub data Working {
   standard_volume: Figure,
   wcf: Figure,
   mass: Figure,
+}
+
+// Figures that stand in for some of a tank's stages. They aren't rounded, and the later stages are
+// worked out from them.
+pub type PutIn = Map<Stage, Figure>
+
+fn instead_of_table(put_in: PutIn, stage: Stage) -> LookedUp? {
+  LookedUp { value: try put_in.get(stage), source: :put_in }
 }
 
 pub type Refusal =
@@ -117,8 +125,13 @@ fn check_dip(volume: Grid, dipped: Figure, corrected: Millionths) {
   }
 }
 
-// Whether the readings are valid, and each figure in `working` follows from the rounded figures
-// before it.
+// Whether `value` is the figure that was put in for a stage, or follows the rules if none was.
+spec fn is_right(put_in: Figure?, value: Figure, follows_rules: Bool) -> Bool {
+  if put_in is some(given) { value == given } else { follows_rules }
+}
+
+// Whether the readings are valid, and each figure in `working` that wasn't put in follows from the
+// figures before it.
 pub spec fn is_worked_out(
   working: Working,
   terms: Contract,
@@ -126,6 +139,7 @@ pub spec fn is_worked_out(
   vcf_table: Grid,
   tilt: Tilt,
   dip: Dip,
+  put_in: PutIn,
 ) -> Bool {
   trim = working.trim_correction.value
   list = working.list_correction.value
@@ -155,19 +169,28 @@ pub spec fn is_worked_out(
 
   buoyancy: Figure = if terms.weighing is :in_air { 1.1 } else { 0 }
 
+  is_depth_right = terms.rounding(:corrected_depth)
+    .gives(dip.depth.units + trim.units + list.units, 1, depth.units)
+  is_volume_right =
+    is_read_from(tank.volume, depth, volume_column, terms.rounding(:observed_volume), volume)
+  is_vcf_right = is_read_from(vcf_table, dip.temperature, dip.density, terms.rounding(:vcf), vcf)
+  is_standard_right =
+    terms.rounding(:standard_volume).gives(volume.units * vcf.units, units_in_one, standard.units)
+  is_wcf_right =
+    terms.rounding(:wcf).gives(dip.density.units - buoyancy.units, 1000, working.wcf.units)
+  is_mass_right = terms.rounding(:mass)
+    .gives(standard.units * working.wcf.units, units_in_one, working.mass.units)
+
   dip.density > 1.1
-    and is_trim_right
-    and is_list_right
+    and is_right(put_in.get(:trim_correction), trim, is_trim_right)
+    and is_right(put_in.get(:list_correction), list, is_list_right)
     and (covers(depths, dip.depth) or is_corrected_inside)
-    and terms.rounding(:corrected_depth)
-      .gives(dip.depth.units + trim.units + list.units, 1, depth.units)
-    and is_read_from(tank.volume, depth, volume_column, terms.rounding(:observed_volume), volume)
-    and is_read_from(vcf_table, dip.temperature, dip.density, terms.rounding(:vcf), vcf)
-    and terms.rounding(:standard_volume)
-      .gives(volume.units * vcf.units, units_in_one, standard.units)
-    and terms.rounding(:wcf).gives(dip.density.units - buoyancy.units, 1000, working.wcf.units)
-    and terms.rounding(:mass)
-      .gives(standard.units * working.wcf.units, units_in_one, working.mass.units)
+    and is_right(put_in.get(:corrected_depth), depth, is_depth_right)
+    and is_right(put_in.get(:observed_volume), volume, is_volume_right)
+    and is_right(put_in.get(:vcf), vcf, is_vcf_right)
+    and is_right(put_in.get(:standard_volume), standard, is_standard_right)
+    and is_right(put_in.get(:wcf), working.wcf, is_wcf_right)
+    and is_right(put_in.get(:mass), working.mass, is_mass_right)
 }
 
 // Whether each reading, as it was entered, is inside every table that's read with it. A dip may be
@@ -202,18 +225,21 @@ pub fn work_out(
   vcf_table: Grid,
   tilt: Tilt,
   dip: Dip,
+  put_in: PutIn = Map(),
 ) -> Working {
-  claim if succeeds { is_worked_out(result, terms, tank, vcf_table, tilt, dip) }
+  claim if succeeds {
+    is_worked_out(result, terms, tank, vcf_table, tilt, dip, put_in)
+  }
 
   // Nobody is billed from a reading that the tables don't cover, however the contract rounds.
-  claim if succeeds {
+  claim if succeeds and put_in.is_empty() {
     correction = result.trim_correction.value.units + result.list_correction.value.units
     are_inside_tables(tank, vcf_table, tilt, dip, correction)
   }
 
   // A tank that can be worked out by the rules is never refused, and has only one right mass.
   claim every right: Working {
-    if is_worked_out(right, terms, tank, vcf_table, tilt, dip) {
+    if is_worked_out(right, terms, tank, vcf_table, tilt, dip, put_in) {
       succeeds and result.mass == right.mass
     }
   }
@@ -221,34 +247,37 @@ pub fn work_out(
   // This is what a density in kg/L looks like, and it would make the mass a thousandth of itself.
   if dip.density <= Weighing.in_air.buoyancy { fail Refusal.lighter_than_air(dip.density) }
 
-  trim_correction = match tank.trim {
+  trim_correction = instead_of_table(put_in, :trim_correction) else match tank.trim {
     :corrects_depth(grid) => read_table(terms, :trim, grid, dip.depth, tilt.trim)
     :in_volume_table => LookedUp { value: 0, source: :in_volume_table }
     :missing => uncorrected(:trim, tilt.trim)
   }
 
-  list_correction = match tank.list {
+  list_correction = instead_of_table(put_in, :list_correction) else match tank.list {
     some(grid) => read_table(terms, :list, grid, dip.depth, tilt.list)
     none => uncorrected(:list, tilt.list)
   }
 
   depth = dip.depth + trim_correction.value + list_correction.value
   check_dip(tank.volume, dip.depth, depth)
-  corrected_depth = round(terms, :corrected_depth, Unrounded.of_units(depth.units))
+  corrected_depth = put_in.get(:corrected_depth)
+    else round(terms, :corrected_depth, Unrounded.of_units(depth.units))
 
   volume_column: Figure = if tank.trim is :in_volume_table { tilt.trim } else { 0 }
-  observed_volume = read_table(terms, :volume, tank.volume, corrected_depth, volume_column)
-  vcf = read_table(terms, :vcf, vcf_table, dip.temperature, dip.density)
-  standard_volume =
-    round(terms, :standard_volume, Unrounded.product(observed_volume.value, vcf.value))
+  observed_volume = instead_of_table(put_in, :observed_volume)
+    else read_table(terms, :volume, tank.volume, corrected_depth, volume_column)
+  vcf = instead_of_table(put_in, :vcf)
+    else read_table(terms, :vcf, vcf_table, dip.temperature, dip.density)
+  standard_volume = put_in.get(:standard_volume)
+    else round(terms, :standard_volume, Unrounded.product(observed_volume.value, vcf.value))
 
   net_density = dip.density - terms.weighing.buoyancy
-  wcf = round(terms, :wcf, Unrounded {
+  wcf = put_in.get(:wcf) else round(terms, :wcf, Unrounded {
     numerator: net_density.units,
     denominator: kilograms_in_tonne,
   })
 
-  mass = round(terms, :mass, Unrounded.product(standard_volume, wcf))
+  mass = put_in.get(:mass) else round(terms, :mass, Unrounded.product(standard_volume, wcf))
 
   Working {
     trim_correction,

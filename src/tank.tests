@@ -8,10 +8,11 @@ fn port_tank(
   dip: Dip,
   terms: Str = contract_text,
   barge_text: Str = tables_text,
+  put_in: PutIn = Map(),
 ) -> Working {
   barge = tables.parse(barge_text)
   tank = barge.tanks.get("1P") else panic("it's in the example")
-  work_out(contract.parse(terms), tank, barge.vcf, tilt, dip)
+  work_out(contract.parse(terms), tank, barge.vcf, tilt, dip, put_in)
 }
 
 test "a tank that was worked out by hand" {
@@ -111,4 +112,33 @@ test "a tank with no trim in any table can only be gauged on an even keel" {
     warm,
     barge_text: barge,
   ) fails Refusal.no_table_for_tilt(:trim, _)
+}
+
+// The tank that was worked out by hand, with one figure put in.
+fn with_put_in(stage: Stage, value: Figure, barge_text: Str = tables_text) -> Working {
+  tilt = Tilt { trim: 0.75, list: -0.5 }
+  port_tank(tilt, warm, barge_text: barge_text, put_in: Map.of_pairs([(stage, value)]))
+}
+
+fn mass_with(stage: Stage, value: Figure) -> Figure { with_put_in(stage, value).mass }
+
+// A figure that's put in isn't rounded, and those that follow from it are.
+test mass_with {
+  :trim_correction, -31.5  => 482.935
+  :list_correction, 7      => 482.935
+  :corrected_depth, 5204.5 => 482.888
+  :observed_volume, 500    => 484.703
+  :vcf, 0.97905            => 482.815
+  :standard_volume, 100    => 99.01
+  :wcf, 1                  => 487.668
+  :mass, 0.000001          => 0.000001
+}
+
+test "a figure that's put in can't have a table read outside its edges" {
+  expect with_put_in(:corrected_depth, 6000.1) fails Refusal.outside(:volume, _)
+  expect with_put_in(:trim_correction, -5237) fails Refusal.outside(:volume, _)
+
+  // Only the tilt brought this dip into the table, and now the rounding would.
+  short = tables_text.replace("5000,478.118\n6000,575.960", "5204,498")
+  expect with_put_in(:list_correction, 6.4, short) fails Refusal.dip_outside_volume_table(_)
 }
