@@ -1,4 +1,4 @@
-// barge TABLES CONTRACT READINGS [--customer FILE]
+// barge TABLES CONTRACT READINGS [--customer FILE [--reconcile]]
 must not panic
 
 import cli
@@ -10,6 +10,7 @@ import ./delivery
 import ./effects
 import ./input { Mistake }
 import ./readings
+import ./reconcile
 import ./report
 import ./sheet
 import ./tables
@@ -20,7 +21,8 @@ data Options {
   contract: cli.File,   // the rounding for each stage, and the step for each reading
   readings: cli.File,   // the opening and closing dips, temperatures, densities and tilt
   customer: cli.File?,  // the customer's worksheet, to compare with ours
-}
+  reconcile: Bool,      // list where that worksheet departs, and what each departure is worth
+} where not reconcile or customer is not none, "--reconcile needs --customer"
 
 Options is cli.Cli {
   tables as "TABLES", contract as "CONTRACT", readings as "READINGS"
@@ -103,18 +105,22 @@ fn run(options: Options) -> Outcome {
   ours = sheet.lines(terms, worked)
   step_effects = effects.of_each_reading(terms, barge, given, worked)
   left_out = delivery.not_gauged(barge, given.opening)  // Both gaugings have the same tanks.
-  output = report.worksheet(ours)
+  total_step = terms.rounding(:total).step
+  var output = report.worksheet(ours)
     + report.not_gauged(left_out)
     + "\n"
-    + report.step_effects(step_effects, terms.rounding(:total).step)
+    + report.step_effects(step_effects, total_step)
 
   file = options.customer else return Outcome { output, is_disputed: false }
   theirs = load(file, text => customer.parse(text, ours))
   verdict = customer.compare(ours, theirs)
-  Outcome {
-    output: output + "\n" + report.comparison(verdict, ours, theirs),
-    is_disputed: verdict is not :agrees,
+  output += "\n" + report.comparison(verdict, ours, theirs)
+  if options.reconcile {
+    reconciled = reconcile.line_by_line(terms, barge, worked, ours, theirs)
+    output += report.reconciliation(reconciled, total_step)
   }
+
+  Outcome { output, is_disputed: verdict is not :agrees }
 }
 
 fn main() -> u8 {

@@ -1,4 +1,5 @@
-// All the wording: the sheet, the effects of a step, the comparison, and why a delivery is refused.
+// All the wording: the sheet, the effects of a step, the comparison, the reconciliation, and why a
+// delivery is refused.
 import unicode
 import ./customer { Verdict, Worksheet }
 import ./delivery
@@ -6,6 +7,7 @@ import ./effects { Effect }
 import ./figure { Millionths, Step, show }
 import ./grid { Outside }
 import ./item { Label }
+import ./reconcile { Reconciliation }
 import ./sheet { Line }
 import ./tables { Kind }
 import ./tank
@@ -102,6 +104,27 @@ fn difference(line: Line, number: Int, stated: customer.Stated) -> Text {
 fn left_out(count: Int) -> Text {
   if count == 0 { return "" }
   "It leaves out {count.with_noun("earlier line", "earlier lines")}, which couldn't be compared.\n"
+}
+
+// `total_step` is what the totals are rounded to.
+pub fn reconciliation(found: Reconciliation, total_step: Step) -> Text {
+  if found.departures.is_empty() { return "" }
+
+  var rows: List<List<Text>> = [["line", "figure", "expected", "theirs", "worth"]]
+  for departure in found.departures {
+    rows.push([
+      "{departure.index + 1}",
+      departure.expected.label.text(),
+      departure.expected.printed(),
+      departure.stated.written,
+      change(departure.worth, total_step),
+    ])
+  }
+
+  "\nWhere their worksheet departs, and what each departure is worth in tonnes delivered:\n"
+    + tabulate(rows, [:right, :left, :right, :right, :right])
+    + "Our {show(found.start, total_step)} t becomes {show(found.end, total_step)} t, "
+    + "a change of {change(found.change(), total_step)} t.\n"
 }
 
 // Empty cells at the end of a row would leave spaces after it.

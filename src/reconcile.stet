@@ -1,0 +1,67 @@
+// Where the customer's worksheet departs from the running sheet, and what each departure is worth.
+import ./contract { Contract }
+import ./customer { Stated, Worksheet }
+import ./delivery { Delivery }
+import ./figure { Figure, Millionths }
+import ./item { Label, Reading }
+import ./running { Amendment, Delivered, Running }
+import ./sheet { Line, Value }
+import ./tables { Tables }
+import ./tank { Dip }
+
+// `index` is the line's place on our sheet, and `expected` is that line with the running sheet's
+// figure. `worth` is none if their figure is refused.
+pub data Departure { index: Size, expected: Line, stated: Stated, worth: Millionths? }
+
+// `start` is our delivered figure, and `end` is the running sheet's after the last departure.
+pub data Reconciliation { departures: List<Departure>, start: Delivered, end: Delivered }
+
+pub fn Reconciliation.change(self) -> Millionths { @end - @start }
+
+pub fn line_by_line(
+  terms: Contract,
+  barge: Tables,
+  worked: Delivery,
+  ours: [Line],
+  theirs: Worksheet,
+) -> Reconciliation {
+  var running = Running.new(terms, barge, worked), departures = List<Departure>()
+  for index, line in ours {
+    stated = theirs.get(line.label) else continue
+    value = running.figure(line.label) else continue
+    if stated.value == value { continue }
+
+    worth = if amendment_at(line.label, value, theirs) is some(amendment) {
+      running.put_in(line.label, amendment)
+    } else {
+      none
+    }
+
+    departures.push(Departure { index, expected: Line { ..line, value }, stated, worth })
+  }
+
+  Reconciliation { departures, start: worked.delivered(), end: running.delivered }
+}
+
+// Returns none if a figure that it needs is left out, or reaches a million.
+fn amendment_at(label: Label, expected: Value, theirs: Worksheet) -> Amendment? {
+  stated = try theirs.get(label)
+  if stated.value == :empty { return :empty }
+  value = try rounded(stated)
+  if expected is not :empty { return :number(value) }
+
+  :dip(Dip {
+    depth: value,
+    temperature: try their_reading(theirs, label, :temperature),
+    density: try their_reading(theirs, label, :density),
+  })
+}
+
+fn their_reading(theirs: Worksheet, depth: Label, reading: Reading) -> Figure? {
+  rounded(try theirs.get(Label { ..depth, item: :reading(reading) }))
+}
+
+fn rounded(stated: Stated) -> Figure? {
+  if stated.value is some(:number(exact)) { return Figure.of(exact) }
+  figure.read_rounded(stated.written)
+}
