@@ -32,6 +32,15 @@ deliver() {
 deliver 30 1
 deliver 5000 1000
 
+# The customer has every tank 100 mm deeper at the opening, and empty at the closing.
+sed 's/trim,0.5/trim,1/; s/,4321,/,4421,/; s/,3321,/,empty,/' readings.csv > theirs.csv
+code=0
+"$PROGRAM" tables.csv contract.csv readings.csv --customer theirs.csv --reconcile > out || code=$?
+test "$code" = 1
+test "$(grep -Ec ' depth +4321 +4421 +\+1\.00$' out)" = 5000
+test "$(grep -Ec ' depth +3321 +empty +\+33\.21$' out)" = 5000
+grep -q '^Our 50000.00 t becomes 221050.00 t, a change of +171050.00 t.$' out
+
 # Of those 5,000 tanks, the odd ones are left out and the even ones are stripped.
 sed '/^T[0-9]*[13579],/d; s/,3321,/,empty,/' readings.csv > stripped.csv
 "$PROGRAM" tables.csv contract.csv stripped.csv --customer stripped.csv > out

@@ -3,12 +3,13 @@
 
 Each case makes up a barge, a contract and readings. Every printed figure and step effect has to be
 the model's, and the program has to refuse just the cases that the model does, for the same reason.
-A sheet that's worked out is then compared with made-up customers' worksheets.
+A sheet that's worked out is then compared with made-up customers' worksheets, and reconciled.
 """
 import collections
 import contextlib
 import copy
 import decimal
+import itertools
 import os
 import random
 import re
@@ -30,6 +31,8 @@ ROUNDING_STEPS = {
 }
 READING_STEPS = {"trim": "0.05", "list": "0.1", "depth": "1", "temperature": "0.5", "density": "0.1"}
 EMPTY = "empty"
+MILLION = 1_000_000
+DEPARTURES_TITLE = "Where their worksheet departs, and what each departure is worth in tonnes delivered:"
 EFFECTS_TITLE = "Change in the delivered mass"
 
 # How often each kind of case came up, so that none can drop out of the draw unnoticed.
@@ -84,19 +87,23 @@ def has_trim_columns(tables, tank):
     return list(tables[f"volume {tank}"][0]) != [0]
 
 
-def work_out(tables, terms, readings):
-    """Returns the sheet, as a value for each label."""
+def work_out(tables, terms, readings, kept={}):
+    """Returns the sheet, as a value for each label. The lines in `kept` are taken as they are."""
     sheet = {}
+
+    def write(label, value):
+        sheet[label] = kept.get(label, value)
+        return sheet[label]
 
     def stage(place, name, value):
         step, mode = terms[name]
         steps = as_decimal(Fraction(value) / step).to_integral_value("ROUND_" + mode.upper())
-        sheet[f"{place} {name}"] = int(steps) * step
-        return int(steps) * step
+        if abs(int(steps) * step) >= MILLION:
+            raise Refused("too large", f"{place}: {name} reaches a million, which is too large")
+        return write(f"{place} {name}", int(steps) * step)
 
     def reading(place, name):
-        sheet[f"{place} {name}"] = readings[f"{place} {name}"]
-        return readings[f"{place} {name}"]
+        return write(f"{place} {name}", readings[f"{place} {name}"])
 
     for gauging in ["opening", "closing"]:
         trim, heel = reading(gauging, "trim"), reading(gauging, "list")
@@ -104,7 +111,9 @@ def work_out(tables, terms, readings):
         for tank in tank_names(readings):
             at = f"{gauging} {tank}"
             if reading(at, "depth") == EMPTY:
-                sheet.update({f"{at} {name}": Fraction(0) for name in ["observed_volume", "standard_volume", "mass"]})
+                write(f"{at} observed_volume", Fraction(0))
+                write(f"{at} standard_volume", Fraction(0))
+                total += write(f"{at} mass", Fraction(0))
                 continue
             depth, temperature, density = [reading(at, n) for n in ["depth", "temperature", "density"]]
             is_by_trim = has_trim_columns(tables, tank)
@@ -123,8 +132,42 @@ def work_out(tables, terms, readings):
             air = Fraction("0.0011") if terms["weigh"] == "in_air" else 0
             total += stage(at, "mass", standard * stage(at, "wcf", density / 1000 - air))
         stage(gauging, "total", total)
-    sheet["delivered"] = sheet["opening total"] - sheet["closing total"]
+    write("delivered", sheet["opening total"] - sheet["closing total"])
     return sheet
+
+
+def to_put_in(value):
+    if value == EMPTY:
+        return value
+    if value is None:
+        raise Refused("a dip alone", "")
+    rounded = Fraction(as_decimal(value).quantize(decimal.Decimal("0.000001"), decimal.ROUND_HALF_UP))
+    if abs(rounded) >= MILLION:
+        raise Refused("their figure is too large", "")
+    return rounded
+
+
+def reconcile(case, ours, theirs):
+    """Returns each departure's line, label, expected figure and worth, and the last running sheet."""
+    running, departures = ours, []
+    for number, label in enumerate(ours, 1):
+        if label not in theirs or label not in running or theirs[label] == running[label]:
+            continue
+        expected = running[label]
+        kept = {earlier: running[earlier] for earlier in itertools.takewhile(label.__ne__, running)}
+        labels = [label]
+        if expected == EMPTY:
+            labels += [label.removesuffix("depth") + name for name in ["temperature", "density"]]
+        try:
+            again = work_out(*case, kept | {each: to_put_in(theirs.get(each)) for each in labels})
+            worth, running = again["delivered"] - running["delivered"], again
+            seen["filled" if expected == EMPTY else "emptied" if theirs[label] == EMPTY else f"put in {label.split()[-1]}"] += 1
+        except Refused as refused:
+            worth = "refused"
+            seen[f"departure refused: {refused.kind}"] += 1
+        seen["departs, though it equals ours"] += theirs[label] == ours[label]
+        departures.append((number, label, expected, worth))
+    return departures, running
 
 
 def effect(tables, terms, readings, delivered, label, sign):
@@ -218,8 +261,17 @@ def make_up_customer(rng, case, ours):
         own_terms = {**terms, rng.choice(list(ROUNDING_STEPS)): (Fraction("0.0002"), rng.choice(MODES))}
         with contextlib.suppress(Refused):
             theirs = work_out(tables, own_terms, readings)
+    elif rng.random() < 0.3:  # They slip, or dip a tank that we have as empty, and carry that through.
+        numbers = [label for label in ours if ours[label] != EMPTY]
+        slips = {label: ours[label] + Fraction(rng.randint(-99, 99), 100) for label in rng.sample(numbers, 2)}
+        for at in [label.removesuffix(" depth") for label in ours if ours[label] == EMPTY and rng.random() < 0.5]:
+            dip = {"depth": "120", "temperature": rng.choice(["44", "44.0000005"]), "density": "950"}
+            slips.update({f"{at} {name}": Fraction(value) for name, value in dip.items()})
+        with contextlib.suppress(Refused):
+            theirs = work_out(*case, slips)
     for label in rng.sample(list(ours), rng.choice([0, 0, 1, 3])):  # They slip in copying a figure.
-        slip = rng.choice([-1, 1]) * Fraction(rng.choice(["1e-12", "0.000001", "0.01", "1", "1e20"]))
+        sizes = ["1e-12", "0.0000005", "0.000001", "0.01", "1", "9000", "999000", "1e20"]
+        slip = rng.choice([-1, 1]) * Fraction(rng.choice(sizes))
         theirs[label] = slip if theirs[label] == EMPTY else theirs[label] + slip
     for at in [label.removesuffix(" depth") for label in ours if label.endswith(" depth")]:
         is_empty = ours[f"{at} depth"] == EMPTY
@@ -228,6 +280,11 @@ def make_up_customer(rng, case, ours):
         if is_empty:  # They give figures that we have no line for.
             names = ["temperature", "density", "trim_correction", "list_correction", "corrected_depth", "vcf", "wcf"]
             theirs.update({f"{at} {name}": Fraction(44) for name in rng.sample(names, rng.randint(0, 3))})
+    has_short_table = any(5900 in table for table in tables.values())
+    if rng.random() < (0.5 if has_short_table else 0.05):  # They make no correction for the tilt.
+        theirs.update({label: Fraction(0) for label in ours if label.endswith("_correction")})
+    if rng.random() < 0.1:  # They read the tilt differently.
+        theirs[f"{rng.choice(['opening', 'closing'])} {rng.choice(['trim', 'list'])}"] += Fraction("0.1")
     if rng.random() < 0.1:
         theirs["delivered"] += Fraction("0.001")
 
@@ -338,10 +395,45 @@ def split_output(output):
     return re.fullmatch(f"(.*?  delivered [^\n]*\n)(.*){EFFECTS_TITLE}(.*)", output, re.DOTALL).groups()
 
 
+def show(value, step):
+    if value == EMPTY:
+        return value
+    places = max(len(text(number).partition(".")[2]) for number in [value, step])
+    return f"{as_decimal(value):.{places}f}"
+
+
+def check_reconciliation(seed, case, ours, theirs, stated, compared):
+    """`compared` is the same run without --reconcile."""
+    result = run("--customer", "customer", "--reconcile")
+    assert (result.returncode, result.stderr) == (compared.returncode, compared.stderr), seed
+    assert result.stdout.startswith(compared.stdout), seed
+    added = result.stdout.removeprefix(compared.stdout)
+    departures, running = reconcile(case, ours, theirs)
+    if not departures:
+        assert added == "", seed
+        return
+
+    steps = {name: case[1][name][0] for name in ROUNDING_STEPS} | {n: Fraction(s) for n, s in READING_STEPS.items()}
+    total_step = steps["delivered"] = steps["total"]
+
+    def signed(worth):
+        return worth if worth == "refused" else "+" * (worth > 0) + show(worth, total_step)
+
+    rows = [
+        [str(number), label, show(expected, steps[label.split()[-1]]), stated[label][0], signed(worth)]
+        for number, label, expected, worth in departures
+    ]
+    start, end = ours["delivered"], running["delivered"]
+    last = f"Our {show(start, total_step)} t becomes {show(end, total_step)} t, a change of {signed(end - start)} t."
+    expected = [[DEPARTURES_TITLE], ["line", "figure", "expected", "theirs", "worth"], *rows, [last]]
+    assert added.startswith("\n") and cells_of(added, 1) == expected, (seed, added, expected)
+
+
 def check_customer(seed, rng, case, ours, output):
     theirs = make_up_customer(rng, case, ours)
     stated = write_customer(rng, theirs)
     result = run("--customer", "customer")
+    check_reconciliation(seed, case, ours, theirs, stated, result)
     if all(label not in ours and is_of_empty_tank(ours, label) for label in theirs):
         refusal = (2, "", "barge: customer: there are no figures to compare\n")
         assert (result.returncode, result.stdout, result.stderr) == refusal, seed
@@ -405,4 +497,9 @@ kinds += [f"{count} not gauged" for count in range(4)]
 kinds += ["every tank empty", "empty in both gaugings"]
 kinds += ["only ours is empty", "only theirs is empty", "agrees, with figures passed over"]
 kinds += ["only figures that are passed over"]
+kinds += [f"put in {name}" for name in [*READING_STEPS, *ROUNDING_STEPS, "delivered"]]
+kinds += ["filled", "emptied", "departs, though it equals ours"]
+kinds += [f"departure refused: {name} outside" for name in [*READING_STEPS, "corrected_depth"]]
+kinds += [f"departure refused: {why}" for why in ["a dip alone", "their figure is too large", "too large"]]
+kinds += [f"departure refused: {why}" for why in ["no trim table", "no list table", "dip beyond the volume table"]]
 assert seen["worked out"] >= 200 and all(seen[kind] >= 5 for kind in kinds), seen
