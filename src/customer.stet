@@ -49,6 +49,10 @@ fn is_all_passed_over(ours: [Line], theirs: Worksheet) -> Bool {
 }
 
 fn empty_depths_of(ours: [Line]) -> Set<Label> {
+  claim every label: Label {
+    result.has(label) == any line in ours { line.value == :empty and line.label == label }
+  }
+
   Set.of(ours.filter_map(line => if line.value is :empty { some(line.label) } else { none }))
 }
 

@@ -138,6 +138,16 @@ pub spec fn is_gauged(
     and terms.rounding(:total).gives(masses, 1, gauged.total.units)
 }
 
+// Whether no tank is there twice, and each one's figures follow from the dip that's kept with them.
+pub spec fn Gauged.is_worked_out(self, terms: Contract, barge: Tables) -> Bool {
+  @has_distinct_tanks() and every one in @tanks {
+    if one.contents is :fuel(dip, working) {
+      barge.tanks.get(one.name) is some(own_tables)
+        and tank.is_worked_out(working, terms, own_tables, barge.vcf, @tilt, dip, Map())
+    }
+  }
+}
+
 pub fn gauge(terms: Contract, barge: Tables, gauging: Gauging, given: GaugingReadings) -> Gauged {
   claim if succeeds { is_gauged(result, terms, barge, given) }
   claim every right: Gauged {

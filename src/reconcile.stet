@@ -25,6 +25,9 @@ pub fn line_by_line(
   ours: [Line],
   theirs: Worksheet,
 ) -> Reconciliation {
+  proved require worked.opening.is_worked_out(terms, barge)
+  proved require worked.closing.is_worked_out(terms, barge)
+
   var running = Running.new(terms, barge, worked), departures = List<Departure>()
   for index, line in ours {
     stated = theirs.get(line.label) else continue

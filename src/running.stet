@@ -20,6 +20,9 @@ pub type Running {
 }
 
 pub fn Running.new(terms: Contract, barge: Tables, worked: Delivery) -> Running {
+  proved require worked.opening.is_worked_out(terms, barge)
+  proved require worked.closing.is_worked_out(terms, barge)
+
   Running {
     opening: RunningGauging.new(terms, barge, :opening, worked.opening),
     closing: RunningGauging.new(terms, barge, :closing, worked.closing),
@@ -39,6 +42,17 @@ pub fn Running.figure(self, label: Label) -> Value? {
 // Amends one line, and works the later ones out again. Returns the change in the delivered figure,
 // or none if it's refused, and then nothing changes.
 pub fn Running.put_in(edit self, label: Label, amendment: Amendment) -> Millionths? {
+  claim if result is some(worth) {
+    worth.units == @delivered.units - (old @delivered).units
+  } else {
+    identical(self, old self)
+  }
+
+  // A worth above the last line comes from the two totals, and from nothing else.
+  claim if result is not none and label.gauging is not none {
+    @delivered.units == @opening.total.units - @closing.total.units
+  }
+
   before = @delivered
   if label.gauging is some(gauging) {
     edit part = if gauging == :opening { @opening } else { @closing }
@@ -62,6 +76,24 @@ type RunningGauging {
   mass_units: i128,
   total: Figure,
 }
+  claim @mass_units == @tanks.values().sum(one => one.mass().units)
+
+  // No worth comes from reading outside a table.
+  claim every name, one in @tanks { one.is_sound(name, @terms, @barge, @tilt) }
+
+// Whether a dipped tank's readings are inside its tables, and each figure that wasn't put in
+// follows by the rules from those before it.
+spec fn RunningTank.is_sound(self, name: Text, terms: Contract, barge: Tables, tilt: Tilt) -> Bool {
+  if @contents is :fuel(dip, working) {
+    barge.tanks.get(name) is some(own_tables)
+      and tank.are_inside_tables(own_tables, barge.vcf, tilt, dip, working.correction())
+      and tank.is_worked_out(working, terms, own_tables, barge.vcf, tilt, dip, @put_in)
+  }
+}
+
+spec fn RunningGauging.is_totalled(self) -> Bool {
+  @terms.rounding(:total).gives(@mass_units, 1, @total.units)
+}
 
 fn RunningGauging.new(
   terms: Contract,
@@ -70,9 +102,21 @@ fn RunningGauging.new(
   gauged: Gauged,
 ) -> RunningGauging {
   from terms, barge
+  proved require gauged.is_worked_out(terms, barge)
+  claim result.mass_units == gauged.tanks.sum(one => one.mass().units)
+  claim identical(result.terms, terms) and result.total == gauged.total
 
   var tanks = Map<Text, RunningTank>()
-  for one in gauged.tanks { tanks[one.name] = RunningTank { contents: one.contents } }
+  for done, one in gauged.tanks {
+    invariant every name, _ in tanks {
+      any earlier in gauged.tanks[..done] { earlier.name == name }
+    }
+
+    invariant tanks.values().sum(kept => kept.mass().units)
+      == gauged.tanks[..done].sum(earlier => earlier.mass().units)
+
+    tanks[one.name] = RunningTank { contents: one.contents }
+  }
 
   mass_units = tanks.values().sum(one => i128(one.mass().units))
   RunningGauging {
@@ -98,6 +142,9 @@ fn RunningGauging.figure(self, label: Label) -> Value? {
 
 // Returns false if it's refused.
 fn RunningGauging.put_in(edit self, label: Label, amendment: Amendment) -> Bool {
+  // The total is the rounded sum of the tanks' masses, unless it's what was put in.
+  claim if result and label.item != :stage(:total) { @is_totalled() }
+
   if label.tank is some(name) { return @amend_tank(name, label.item, amendment) }
   match (label.item, amendment) {
     (:reading(:trim), :number(trim)) => @gauge_at(Tilt { ..@tilt, trim })
@@ -111,6 +158,8 @@ fn RunningGauging.put_in(edit self, label: Label, amendment: Amendment) -> Bool 
 }
 
 fn RunningGauging.gauge_at(edit self, tilt: Tilt) -> Bool {
+  claim if result { @is_totalled() } else { identical(self, old self) }
+
   tanks = @tanks.map((name, one) => TankDip { name, dip: one.dip() })
   gauged = delivery.gauge(@terms, @barge, @gauging, GaugingReadings { tilt, tanks }) catch _ {
     return false

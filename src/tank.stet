@@ -25,6 +25,10 @@ pub data Working {
   mass: Figure,
 }
 
+pub spec fn Working.correction(self) -> Int {
+  @trim_correction.value.units + @list_correction.value.units
+}
+
 // Figures that stand in for some of a tank's stages. They aren't rounded, and the later stages are
 // worked out from them.
 pub type PutIn = Map<Stage, Figure>
@@ -195,7 +199,7 @@ pub spec fn is_worked_out(
 
 // Whether each reading, as it was entered, is inside every table that's read with it. A dip may be
 // past an end of the volume table by no more than the tilt accounts for, which is `correction`.
-spec fn are_inside_tables(
+pub spec fn are_inside_tables(
   tank: TankTables,
   vcf_table: Grid,
   tilt: Tilt,
@@ -233,8 +237,7 @@ pub fn work_out(
 
   // Nobody is billed from a reading that the tables don't cover, however the contract rounds.
   claim if succeeds and put_in.is_empty() {
-    correction = result.trim_correction.value.units + result.list_correction.value.units
-    are_inside_tables(tank, vcf_table, tilt, dip, correction)
+    are_inside_tables(tank, vcf_table, tilt, dip, result.correction())
   }
 
   // A tank that can be worked out by the rules is never refused, and has only one right mass.
