@@ -83,6 +83,21 @@ fn run(options: Options) -> Outcome {
       and identical(parsed, stated)
   }
 
+  // A reconciliation is printed just when it's asked for, and is of the two sheets that were
+  // compared.
+  claim if succeeds { (report.reconciliation called) == options.reconcile }
+  claim before reconcile.line_by_line(used_terms, used_tables, delivered, shown, stated) {
+    last customer.compare(compared, parsed) returned _
+      and compared == shown
+      and identical(parsed, stated)
+      and last delivery.work_out(our_terms, our_tables, _) returned our_delivery
+      and identical((used_terms, used_tables, delivered), (our_terms, our_tables, our_delivery))
+  }
+
+  claim before report.reconciliation(worded, _) {
+    last reconcile.line_by_line returned found and found == worded
+  }
+
   // A worksheet that's given is always compared, and it's disputed unless it agrees.
   claim if succeeds {
     if options.customer is none {

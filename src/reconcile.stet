@@ -16,7 +16,23 @@ pub data Departure { index: Size, expected: Line, stated: Stated, worth: Million
 // `start` is our delivered figure, and `end` is the running sheet's after the last departure.
 pub data Reconciliation { departures: List<Departure>, start: Delivered, end: Delivered }
 
-pub fn Reconciliation.change(self) -> Millionths { @end - @start }
+pub fn Reconciliation.change(self) -> Millionths {
+  claim result.units == @end.units - @start.units
+
+  @end - @start
+}
+
+// A departure that's refused counts for nothing.
+spec fn total_worth(departures: [Departure]) -> Int {
+  departures.sum(departure => (departure.worth else 0).units)
+}
+
+// A figure with more than six places has no `value`.
+spec fn ends_on_their_figure(end: Delivered, theirs: Worksheet) -> Bool {
+  if theirs.get(Label.delivered())?.value is some(:number(own)) and -1_000_000 < own < 1_000_000 {
+    end == own
+  }
+}
 
 pub fn line_by_line(
   terms: Contract,
@@ -27,9 +43,20 @@ pub fn line_by_line(
 ) -> Reconciliation {
   proved require worked.opening.is_worked_out(terms, barge)
   proved require worked.closing.is_worked_out(terms, barge)
+  proved require sheet.is_sheet_of(ours, worked)
+
+  // The worths add up exactly to the change, which is from the delivered figure on our sheet.
+  claim total_worth(result.departures) == result.change().units
+  claim ours.last() is some(last) and last.value == :number(result.start)
+
+  // Nothing of the customer's own delivered figure is left unexplained.
+  claim ends_on_their_figure(result.end, theirs)
 
   var running = Running.new(terms, barge, worked), departures = List<Departure>()
   for index, line in ours {
+    invariant running.delivered.units == worked.delivered().units + total_worth(departures)
+    invariant if index == ours.size { ends_on_their_figure(running.delivered, theirs) }
+
     stated = theirs.get(line.label) else continue
     value = running.figure(line.label) else continue
     if stated.value == value { continue }
