@@ -77,7 +77,7 @@ fn is_number(written: Str) -> Bool {
 pub type Verdict = agrees | not_on_our_sheet(Label, Stated) | differs(index: Size, Stated)
 
 // A line that the customer leaves out is no disagreement.
-spec fn is_undisputed(line: Line, theirs: Worksheet) -> Bool {
+pub spec fn is_undisputed(line: Line, theirs: Worksheet) -> Bool {
   if theirs.get(line.label) is some(stated) { stated.value == line.value }
 }
 

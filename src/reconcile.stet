@@ -52,10 +52,30 @@ pub fn line_by_line(
   // Nothing of the customer's own delivered figure is left unexplained.
   claim ends_on_their_figure(result.end, theirs)
 
+  // If the verdict names a line, that's the first departure. A worksheet that agrees has none.
+  claim match customer.compare(ours, theirs) {
+    :agrees => result.departures.is_empty()
+    :differs(index, stated) => result.departures.first() is some(first)
+      and first.index == index
+      and first.expected == ours[index]
+      and first.stated == stated
+    :not_on_our_sheet(_, _) => true
+  }
+
   var running = Running.new(terms, barge, worked), departures = List<Departure>()
   for index, line in ours {
     invariant running.delivered.units == worked.delivered().units + total_worth(departures)
     invariant if index == ours.size { ends_on_their_figure(running.delivered, theirs) }
+    invariant if departures.first() is some(first) {
+      first.index < index
+        and first.expected == ours[first.index]
+        and theirs.get(first.expected.label) == first.stated
+        and first.stated.value != first.expected.value
+        and ours[..first.index].all(earlier => customer.is_undisputed(earlier, theirs))
+    } else {
+      ours.all(any_line => running.figure(any_line.label) == any_line.value)
+        and ours[..index].all(earlier => customer.is_undisputed(earlier, theirs))
+    }
 
     stated = theirs.get(line.label) else continue
     value = running.figure(line.label) else continue

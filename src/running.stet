@@ -1,9 +1,9 @@
 // The running sheet, which starts as ours, and has other figures put into it in the sheet's order.
 import ./contract { Contract }
-import ./delivery { Contents, Delivery, Gauged, GaugingReadings, TankDip }
+import ./delivery { Contents, Delivery, Gauged, GaugedTank, GaugingReadings, TankDip }
 import ./figure { Figure, Millionths }
 import ./item { Gauging, Item, Label }
-import ./sheet { Value }
+import ./sheet { Line, Value }
 import ./tables { Tables }
 import ./tank { Dip, PutIn, Tilt }
 
@@ -23,11 +23,19 @@ pub fn Running.new(terms: Contract, barge: Tables, worked: Delivery) -> Running 
   proved require worked.opening.is_worked_out(terms, barge)
   proved require worked.closing.is_worked_out(terms, barge)
 
-  Running {
-    opening: RunningGauging.new(terms, barge, :opening, worked.opening),
-    closing: RunningGauging.new(terms, barge, :closing, worked.closing),
-    delivered: worked.delivered(),
+  // It starts as our sheet, line for line.
+  claim result.delivered == worked.delivered()
+  claim every ours: List<Line> {
+    if sheet.is_sheet_of(ours, worked) {
+      every line in ours { result.figure(line.label) == line.value }
+    }
   }
+
+  opening = RunningGauging.new(terms, barge, :opening, worked.opening)
+  closing = RunningGauging.new(terms, barge, :closing, worked.closing)
+  proof shows_each_figure(opening, :opening, worked.opening.tanks)
+  proof shows_each_figure(closing, :closing, worked.closing.tanks)
+  Running { opening, closing, delivered: worked.delivered() }
 }
 
 // Returns none if there's no such line, as there's no vcf for a tank that's now empty.
@@ -95,6 +103,21 @@ spec fn RunningGauging.is_totalled(self) -> Bool {
   @terms.rounding(:total).gives(@mass_units, 1, @total.units)
 }
 
+spec fn are_untouched(ours: [GaugedTank], tanks: Map<Text, RunningTank>) -> Bool {
+  every one in ours {
+    tanks.get(one.name) is some(kept) and kept.contents == one.contents and kept.put_in.is_empty()
+  }
+}
+
+proof fn shows_each_figure(part: RunningGauging, gauging: Gauging, ours: [GaugedTank]) {
+  require are_untouched(ours, part.tanks)
+  claim every expected in sheet.figures_before_total(gauging, part.tilt, ours) {
+    expected.label.gauging == gauging and part.figure(expected.label) == expected.value
+  }
+
+  if not ours.is_empty() { shows_each_figure(part, gauging, ours[..ours.size - 1]) }
+}
+
 fn RunningGauging.new(
   terms: Contract,
   barge: Tables,
@@ -105,6 +128,7 @@ fn RunningGauging.new(
   proved require gauged.is_worked_out(terms, barge)
   claim result.mass_units == gauged.tanks.sum(one => one.mass().units)
   claim identical(result.terms, terms) and result.total == gauged.total
+  claim result.tilt == gauged.tilt and are_untouched(gauged.tanks, result.tanks)
 
   var tanks = Map<Text, RunningTank>()
   for done, one in gauged.tanks {
@@ -112,6 +136,7 @@ fn RunningGauging.new(
       any earlier in gauged.tanks[..done] { earlier.name == name }
     }
 
+    invariant are_untouched(gauged.tanks[..done], tanks)
     invariant tanks.values().sum(kept => kept.mass().units)
       == gauged.tanks[..done].sum(earlier => earlier.mass().units)
 

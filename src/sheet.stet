@@ -31,7 +31,7 @@ spec fn is_among(name: Text, tanks: [GaugedTank]) -> Bool {
 }
 
 // What a line has to hold, however many places it's printed with.
-spec data Expected { label: Label, value: Value, source: Source? }
+pub spec data Expected { label: Label, value: Value, source: Source? }
 
 spec fn expected(gauging: Gauging, tank: Text?, item: Item, value: Value) -> Expected {
   Expected { label: Label { gauging, tank, item }, value, source: none }
@@ -75,7 +75,7 @@ spec fn from_table(gauging: Gauging, tank: Text, stage: Stage, found: LookedUp) 
 }
 
 // A gauging starts with its trim and list, and then has each tank's figures in turn.
-spec fn figures_before_total(gauging: Gauging, tilt: Tilt, tanks: [GaugedTank]) -> [Expected] {
+pub spec fn figures_before_total(gauging: Gauging, tilt: Tilt, tanks: [GaugedTank]) -> [Expected] {
   last = tanks.last() else return [
     expected(gauging, none, :reading(:trim), :number(tilt.trim)),
     expected(gauging, none, :reading(:list), :number(tilt.list)),
