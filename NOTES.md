@@ -2,9 +2,13 @@
 
 ## Open questions about the spec
 
-1. **Is a customer's reading outside a table if it's only outside by its seventh place?** In a
-   reconciliation, their temperature of 60.0000004 is put in as 60, so a table that ends at 60 is read
-   on its last entry, and the departure has a worth. The alternative is `refused`.
+1. **What should `--by-tank` show when the tanks' figures don't add up to the delivered figure?**
+   Each tank is rounded alone, while the sheet rounds its two totals, so this is common. In the example
+   with 1P closing at 1411, the tanks give 364.51 and 362.74, which make 727.25, but the sheet delivers
+   727.24. The ticket has `delivered` as the sum of the rows. SPEC.md has it as the opening total minus
+   the closing total (rule 5), and it goes on the delivery note. So `delivered` stays 727.24, and a row
+   `[rounding]  -0.01` above it makes the column add up. The ticket has no such row. The alternatives
+   are to move the difference into a tank's figure, or to let the column not add up.
 
 ## Rules that must always hold
 
@@ -24,6 +28,10 @@
     figure, whenever they give one that's below a million with at most six places.
 13. If the verdict names a line, that's the first departure. A worksheet that agrees has none.
 14. No worth comes from reading outside a table.
+15. With `--by-tank`, every tank on the sheet has exactly one row, and its figure comes from its own two
+    masses alone.
+16. That column adds up exactly, as it's printed, and ends on the delivered figure of rule 5.
+17. `--by-tank` changes nothing else that's printed, nor the exit code.
 
 ## Other rules
 
@@ -84,3 +92,9 @@
   delivered figure is neither a stage nor a total, so it may pass a million.
 - A departure is tried with our own later readings. So their trim is `refused` if it takes our dip
   outside a table, even where their own dip, further down, would be inside.
+- In a reconciliation, the customer's reading is inside or outside a table as it's put in, at six
+  places. So for a table that ends at 60, their 60.0000004 has a worth, and 60.0000005 is `refused`.
+- The `[rounding]` row is there only if it isn't 0. It has brackets because a tank may be called
+  rounding, but no tank's name can start with `[`.
+- What a tank gave is rounded with its sign, so `floor` takes a gain of 29.71 to -29.8 at a step of 0.1.
+  It's neither a stage nor a total, so it's printed even if it rounds to a million, as is `[rounding]`.
