@@ -457,3 +457,15 @@ test "a figure that equals ours departs, if the running sheet has moved" with sc
     ])
   })
 }
+
+test "their reading is inside or outside a table as it's put in, at six places" with scenarios {
+  with_example(() => {
+    theirs = "[opening]\ntank,temperature\n1P,60.0000004\n1S,60.0000005\n"
+    expect reconcile_with(theirs) == departing(theirs, [
+      "line  figure                  expected      theirs    worth",
+      "   4  opening 1P temperature      45.5  60.0000004    -4.98",
+      "  15  opening 1S temperature      46.0  60.0000005  refused",
+      "Our 727.15 t becomes 722.17 t, a change of -4.98 t.",
+    ])
+  })
+}
