@@ -112,3 +112,9 @@ pub fn Rounding.apply(self, value: Unrounded) -> Figure? {
   units = try Int.of(try steps.checked_mul(@step.units))
   Figure.of(Millionths.units(units))
 }
+
+// Rounds `a - b`. It's never refused, so it may reach a million.
+pub fn Rounding.difference(self, a: Figure, b: Figure) -> Millionths {
+  steps = i128((a - b).units).div_round(@step.units, @mode) else never
+  Millionths.units(Int(steps * @step.units))
+}

@@ -67,3 +67,9 @@ test "a product is rounded once, from all of its digits" {
   product = Unrounded.product(0.000505, 0.990099)
   expect Rounding { step: 0.001, mode: :half_up }.apply(product) == 0
 }
+
+test "a difference is rounded like any figure" (value: Figure, rounding: Rounding) {
+  expected = rounding.apply(Unrounded.of_units(value.units))
+  expect Figure.of(rounding.difference(value, 0)) == expected
+  expect Figure.of(rounding.difference(0, -value)) == expected
+}

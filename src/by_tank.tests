@@ -1,0 +1,53 @@
+import ./figure { Figure }
+import ./readings
+import ./samples { contract_text }
+import ./tables
+
+// Takes each tank's opening and closing mass, and returns the shares, the rounding and the
+// delivered figure.
+fn column(
+  masses: [(Figure, Figure)],
+  total_rounding: Str,
+) -> (List<Millionths>, Millionths, Millionths) {
+  // Each tank holds a tonne for each unit of depth.
+  var barge = "[vcf]\ntemperature,1001.1\n15,1\n", opening = "", closing = ""
+  for at, (before, after) in masses {
+    barge.add("[volume T{at}]\ndepth,volume\n0,0\n999999.999,999999.999\n")
+    opening.add("T{at},{before},15,1001.1\n")
+    closing.add("T{at},{after},15,1001.1\n")
+  }
+
+  level = "trim,0\nlist,0\ntank,depth,temperature,density\n"
+  given = readings.parse("[opening]\n{level}{opening}[closing]\n{level}{closing}")
+  terms = contract.parse(
+    contract_text
+      .replace("corrected_depth,1", "corrected_depth,0.001")
+      .replace("total,0.01,half_up", "total,{total_rounding}")
+  )
+
+  found = break_down(terms, delivery.work_out(terms, tables.parse(barge), given))
+  rounding = Millionths.units(Int(found.rounding_units))
+  (found.shares.map(share => share.tonnes), rounding, found.delivered)
+}
+
+test "a tank's two masses are subtracted, and then rounded once with their sign" {
+  expect column([(10.004, 0.005), (0.004, 0.003)], "0.01,half_up") == ([10, 0], 0, 10)
+  expect column([(50, 0), (0, 29.71)], "0.1,floor") == ([50, -29.8], 0.1, 20.3)
+  expect column([(0.025, 0), (0, 0.025)], "0.01,half_even") == ([0.02, -0.02], 0, 0)
+}
+
+test "what the shares leave over never changes a share or the delivered figure" {
+  expect column([(1.005, 0), (1.005, 0)], "0.01,half_up") == ([1.01, 1.01], -0.01, 2.01)
+  expect column([(1.4, 0), (1.4, 0), (1.4, 0), (1.4, 0)], "1,half_up") == ([1, 1, 1, 1], 2, 6)
+  expect column([(368.835, 0.401)], "1,half_up") == ([368], 1, 369)
+}
+
+test "fuel that only moves between tanks isn't delivered" {
+  expect column([(5.5, 0), (0, 5.5)], "1,ceiling") == ([6, -5], -1, 0)
+}
+
+test "a share or the rounding may reach a million" {
+  expect column([(0, 999_999.9)], "1,floor") == ([-1_000_000], 1, -999_999)
+  expect column([(1, 0), (1, 0), (1, 0)], "900000,up")
+    == ([900_000, 900_000, 900_000], -1_800_000, 900_000)
+}
