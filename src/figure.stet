@@ -40,6 +40,13 @@ pub fn show(value: Millionths, step: Step = 1) -> Text {
   if digits.is_empty() { whole } else { "{whole}.{digits}" }
 }
 
+// Like `show`, for a sum of any number of figures, which may not fit in Millionths.
+pub fn show_units(units: i128, step: Step) -> Text {
+  sign = if units < 0 { "-" } else { "" }
+  fraction = Millionths.units(Int(units % units_in_one).abs())
+  "{sign}{(units / units_in_one).abs()}{show(fraction, step).trim_prefix("0")}"
+}
+
 fn split_at_point(value: Millionths) -> (Text, Text) {
   shortest = value.text().without_trailing_zeros()
   (whole, fraction) = shortest.cut('.')

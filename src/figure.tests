@@ -44,6 +44,11 @@ test "a printed figure reads back as the same figure" (value: Millionths, step: 
   expect Millionths.read(show(value, step)) == value
 }
 
+test "a sum is printed like any figure, however large it is" (value: Millionths, step: Step) {
+  expect show_units(value.units, step) == show(value, step)
+  expect show_units(-10_000_000_000_000_000_500_000, 0.01) == "-10000000000000000.50"
+}
+
 fn rounded(value: Figure, step: Step, mode: Round) -> Figure? {
   Rounding { step, mode }.apply(Unrounded.of_units(value.units))
 }

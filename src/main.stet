@@ -1,9 +1,10 @@
-// barge TABLES CONTRACT READINGS [--customer FILE [--reconcile]]
+// barge TABLES CONTRACT READINGS [--by-tank] [--customer FILE [--reconcile]]
 must not panic
 
 import cli
 import io
 import system
+import ./by_tank
 import ./contract
 import ./customer
 import ./delivery
@@ -20,6 +21,7 @@ data Options {
   tables: cli.File,     // the barge's volume, tilt and temperature tables
   contract: cli.File,   // the rounding for each stage, and the step for each reading
   readings: cli.File,   // the opening and closing dips, temperatures, densities and tilt
+  by_tank: Bool,        // list how many tonnes each tank gave
   customer: cli.File?,  // the customer's worksheet, to compare with ours
   reconcile: Bool,      // list where that worksheet departs, and what each departure is worth
 } where not reconcile or customer is not none, "--reconcile needs --customer"
@@ -121,10 +123,12 @@ fn run(options: Options) -> Outcome {
   step_effects = effects.of_each_reading(terms, barge, given, worked)
   left_out = delivery.not_gauged(barge, given.opening)  // Both gaugings have the same tanks.
   total_step = terms.rounding(:total).step
-  var output = report.worksheet(ours)
-    + report.not_gauged(left_out)
-    + "\n"
-    + report.step_effects(step_effects, total_step)
+  var output = report.worksheet(ours) + report.not_gauged(left_out)
+  if options.by_tank {
+    output += report.breakdown(by_tank.break_down(terms, worked), total_step)
+  }
+
+  output += "\n" + report.step_effects(step_effects, total_step)
 
   file = options.customer else return Outcome { output, is_disputed: false }
   theirs = load(file, text => customer.parse(text, ours))

@@ -1,10 +1,11 @@
-// All the wording: the sheet, the effects of a step, the comparison, the reconciliation, and why a
-// delivery is refused.
+// All the wording: the sheet, what each tank gave, the effects of a step, the comparison, the
+// reconciliation, and why a delivery is refused.
 import unicode
+import ./by_tank { Breakdown }
 import ./customer { Verdict, Worksheet }
 import ./delivery
 import ./effects { Effect }
-import ./figure { Millionths, Step, show }
+import ./figure { Millionths, Step, show, show_units }
 import ./grid { Outside }
 import ./item { Label }
 import ./reconcile { Reconciliation }
@@ -50,6 +51,20 @@ fn note(line: Line) -> Text {
 pub fn not_gauged(tanks: [Text]) -> Text {
   if tanks.is_empty() { return "" }
   "\n" + tanks.map(name => "Not gauged, so not counted: {name}\n").join("")
+}
+
+// `total_step` is what the totals are rounded to.
+pub fn breakdown(found: Breakdown, total_step: Step) -> Text {
+  var rows = List<List<Text>>()
+  for share in found.shares { rows.push([share.tank, show(share.tonnes, total_step)]) }
+
+  // No tank's name starts with a bracket, so this can't be taken for a tank's row.
+  if found.rounding_units != 0 {
+    rows.push(["[rounding]", show_units(found.rounding_units, total_step)])
+  }
+
+  rows.push(["delivered", show(found.delivered, total_step)])
+  "\nWhat each tank gave, in tonnes:\n" + tabulate(rows, [:left, :right])
 }
 
 // `total_step` is what the totals are rounded to.
