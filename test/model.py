@@ -4,6 +4,7 @@
 Each case makes up a barge, a contract and readings. Every printed figure and step effect has to be
 the model's, and the program has to refuse just the cases that the model does, for the same reason.
 A sheet that's worked out is then compared with made-up customers' worksheets, and reconciled.
+Each case is run with --by-tank too.
 """
 import collections
 import contextlib
@@ -402,9 +403,36 @@ def show(value, step):
     return f"{as_decimal(value):.{places}f}"
 
 
+def by_tank(case, ours):
+    """Returns the rows of what each tank gave, as a name and a figure."""
+    _, terms, readings = case
+    step, mode = terms["total"]
+    rows = []
+    for tank in tank_names(readings):
+        gave = ours[f"opening {tank} mass"] - ours[f"closing {tank} mass"]
+        rows.append((tank, int(as_decimal(gave / step).to_integral_value("ROUND_" + mode.upper())) * step))
+        seen["a tank gave" if gave > 0 else "a tank gained" if gave < 0 else "a tank didn't change"] += 1
+    left_over = ours["delivered"] - sum(figure for _, figure in rows)
+    seen["rounding adds" if left_over > 0 else "rounding takes away" if left_over < 0 else "no rounding row"] += 1
+    return rows + [("[rounding]", left_over)] * (left_over != 0) + [("delivered", ours["delivered"])]
+
+
+def check_by_tank(seed, case, ours, without, *options):
+    """`without` is the same run without --by-tank. If that's refused, it has no step effects to add to."""
+    added = ""
+    if without.stdout:
+        rows = [(name, show(figure, case[1]["total"][0])) for name, figure in by_tank(case, ours)]
+        left, right = [max(map(len, column)) for column in zip(*rows)]
+        added = "".join(f"{name:<{left}}  {figure:>{right}}\n" for name, figure in rows)
+    expected = without.stdout.replace(EFFECTS_TITLE, f"What each tank gave, in tonnes:\n{added}\n{EFFECTS_TITLE}")
+    result = run("--by-tank", *options)
+    assert (result.returncode, result.stdout, result.stderr) == (without.returncode, expected, without.stderr), seed
+
+
 def check_reconciliation(seed, case, ours, theirs, stated, compared):
     """`compared` is the same run without --reconcile."""
     result = run("--customer", "customer", "--reconcile")
+    check_by_tank(seed, case, ours, result, "--customer", "customer", "--reconcile")
     assert (result.returncode, result.stderr) == (compared.returncode, compared.stderr), seed
     assert result.stdout.startswith(compared.stdout), seed
     added = result.stdout.removeprefix(compared.stdout)
@@ -458,6 +486,7 @@ def check(seed):
     except Refused as refused:
         assert (result.returncode, result.stdout) == (2, ""), seed
         assert result.stderr == f"barge: {refused.message}\n", (seed, result.stderr, refused.message)
+        check_by_tank(seed, case, None, result)
         seen[refused.kind] += 1
         return
 
@@ -470,6 +499,7 @@ def check(seed):
     stepped = [label for label in readings if not is_of_empty_tank(expected, label)]
     changes = [[label] + [effect(*case, expected["delivered"], label, sign) for sign in [-1, 1]] for label in stepped]
     assert printed == changes, seed
+    check_by_tank(seed, case, expected, result)
 
     for _ in range(4):
         check_customer(seed, rng, case, expected, result.stdout)
@@ -502,4 +532,6 @@ kinds += ["filled", "emptied", "departs, though it equals ours"]
 kinds += [f"departure refused: {name} outside" for name in [*READING_STEPS, "corrected_depth"]]
 kinds += [f"departure refused: {why}" for why in ["a dip alone", "their figure is too large", "too large"]]
 kinds += [f"departure refused: {why}" for why in ["no trim table", "no list table", "dip beyond the volume table"]]
+kinds += ["a tank gave", "a tank gained", "a tank didn't change"]
+kinds += ["rounding adds", "rounding takes away", "no rounding row"]
 assert seen["worked out"] >= 200 and all(seen[kind] >= 5 for kind in kinds), seen
