@@ -122,6 +122,8 @@ pub fn Rounding.apply(self, value: Unrounded) -> Figure? {
 
 // Rounds `a - b`. It's never refused, so it may reach a million.
 pub fn Rounding.difference(self, a: Figure, b: Figure) -> Millionths {
+  claim @gives(a.units - b.units, 1, result.units)
+
   steps = i128((a - b).units).div_round(@step.units, @mode) else never
   Millionths.units(Int(steps * @step.units))
 }

@@ -66,6 +66,26 @@ fn run(options: Options) -> Outcome {
     last readings.parse returned parsed and parsed == entered
   }
 
+  // What each tank gave is printed just when it's asked for. It's of our own delivery, has each
+  // tank on the sheet once, and ends on the sheet's own delivered figure.
+  claim if succeeds { (report.breakdown called) == options.by_tank }
+  claim before by_tank.break_down(used_terms, delivered) {
+    last delivery.work_out(our_terms, _, _) returned our_delivery
+      and identical((used_terms, delivered), (our_terms, our_delivery))
+  }
+
+  claim before report.breakdown(worded, _) {
+    last by_tank.break_down returned found
+      and found == worded
+      and last report.worksheet(shown) returned _
+      and worded.shares.all_distinct(share => share.tank)
+      and (every name: Text {
+        sheet.has_tank(shown, name) == any share in worded.shares { share.tank == name }
+      })
+      and shown.last() is some(bottom)
+      and bottom.value == :number(worded.delivered)
+  }
+
   claim before report.step_effects(shown, _) {
     last effects.of_each_reading returned found and found == shown
   }
