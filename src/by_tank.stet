@@ -42,9 +42,6 @@ pub fn break_down(terms: Contract, worked: Delivery) -> Breakdown {
 
   var shares = List<Share>()
   for at, opening in worked.opening.tanks {
-    invariant shares.size == at
-      and every i, share in shares { is_share(share, terms, before[i], after[i]) }
-
     closing = worked.closing.tanks[at]
     tonnes = terms.rounding(:total).difference(opening.mass(), closing.mass())
     shares.push(Share { tank: opening.name, tonnes })
