@@ -49,3 +49,68 @@ example/, which deliver 727.15 t, with the changes given. NOTES.md already asks 
 9. **The customer's trim can be `refused` though their own sheet is inside the tables.** We close 1P at
    60, and they have 170 with a trim of 2. Their trim is tried with our dip, so it gets no worth, and
    the reconciliation ends on a figure that still has our trim.
+
+## 2027-01-08, at 78f1249
+
+A second review, which looked where the first didn't. **One minor bug, and no wrong figure.**
+
+### Bug
+
+1. **A spreadsheet's comment is refused if its cell has two lines.**
+   - Input: the files in example/, with this row put at the top of readings.csv. It's how a cell with a
+     line break is saved as CSV.
+
+         "# Barge A
+         Voyage 12",,,
+
+   - Right answer: the usual sheet, with 727.15 t and exit code 0. README.md says that the files are CSV,
+     "so a spreadsheet can save them". NOTES.md says that a row is a comment if its first cell "is quoted
+     and starts with `# `", and refuses only line breaks other than LF and CR LF.
+   - The program prints no sheet, exits with 2, and says `readings.csv:1: a quote isn't closed`, though
+     it is closed. The other three files are refused in the same way.
+
+### What was tried
+
+- test/model.py on 1,500 barges of kinds that it doesn't draw: tables with one row or column, negative
+  and six-place headings up to a million, and tanks called `mass` or `empty`. On the 979 that weren't
+  refused, each line's number, places, unit and note were checked too. All matched.
+- 10,338 one-character slips in the four files. None panicked. In our three, only a lost digit, point or
+  sign changed the output without a refusal.
+- 4,000 customer's figures at or near ours, a tie or a million, with up to 1,200 zeros at each end and
+  exponents up to ±999. Each was compared and put in correctly.
+- Files with every cell quoted, with semicolons or tabs, or padded to 16,384 columns or a million rows.
+  Split sections, repeated columns, and 20 odd command lines.
+- A vcf table of 801 rows by 931 columns (0.1 s), and one with 100,000 columns (0.6 s).
+
+### For the owner to decide
+
+As above, each of these is allowed, and starts from the files in example/, which deliver 727.15 t.
+
+1. **A count of places is taken as a rounding step.** `round,mass,3,half_up` delivers 729.00 t, and
+   `round,vcf,4,half_up` makes every vcf 0 and delivers 0.00 t. Both exit with 0, and the sheet doesn't
+   say how it was rounded.
+2. **A slip in copying a vcf or tilt table gets no warning.** The vcf `0.9759` typed as `0.9579` delivers
+   720.78 t, and as `9.759`, 3816.22 t from a barge that holds 1,151 m3. 1P's trim entry `-43` without its
+   sign delivers 731.70 t. Should a vcf that's far from 1, or rises with the temperature, be refused?
+3. **One tank can gain fuel with no warning.** With 1P's opening `5230` typed as `523`, it delivers
+   287.64 t. The warning is only for the barge as a whole, though `--by-tank` shows a negative row.
+4. **A customer's row can be taken for a comment, and they then agree.** Call our tank `#1P`. Their copy
+   of our readings, with it written `# 1P` and opening at 5130, "agrees on all that it gives: 10 of 51
+   lines", and exits with 0.
+5. **Text inside a comment's cell can be taken for figures,** if the cell's last line starts with `# `.
+   Put this one CSV row above a copy of our readings, as the customer's worksheet. It agrees on 17 lines
+   and not 16, and loses the warning that the quantity isn't agreed.
+
+       # Remarks,"Their first offer:
+       [delivery]
+       delivered,727.15
+       # withdrawn"
+
+6. **A reconciliation can end on "a change of 0.00 t" with 118 t in dispute.** We close 1P `empty`, and
+   their worksheet has just its volumes, 122.04 and 119.611. Both departures are worth 0.00. With just
+   their dip of 1412, that's `refused`, and the last line is the same. Both exit with 1.
+7. **A vcf that the customer extrapolated gets a worth.** They open 1P at 65 °C, with a vcf of 0.9656.
+   The temperature is `refused`, but the vcf is put in, and "Our 727.15 t becomes 720.49 t".
+8. **A no-break space after a name makes it another tank,** though a plain space doesn't. With one after
+   their `1S`, the customer disagrees at "a tank that we didn't gauge", whose name looks just like ours.
+   In our opening readings, it's refused as "opening 1S depth is missing".
