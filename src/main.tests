@@ -556,3 +556,19 @@ test "a refusal prints no tank's figure" with scenarios {
       == refused("closing 1P: temperature 61 is outside the [vcf] table, which runs from 30 to 60")
   })
 }
+
+test "a miscopied vcf is refused, wherever the readings fall" with scenarios {
+  with_example(() => {
+    write_file("tables", tables_text.replace("0.9759", "0.9579"))
+    expect run_command(command) == refused(
+      "tables:52: a volume correction factor can't rise with the temperature, "
+        + "but 0.9690 is greater than the 0.9579 above it"
+    )
+
+    out_of_range = "a volume correction factor has to be from 0.5 to 1.5, but found"
+    write_file("tables", tables_text.replace("0.9759", "9.759"))
+    expect run_command(command) == refused("tables:51: {out_of_range} 9.759")
+    write_file("tables", tables_text.replace("0.9896", "9.896"))
+    expect run_command(command) == refused("tables:49: {out_of_range} 9.896")
+  })
+}
