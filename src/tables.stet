@@ -10,7 +10,17 @@ pub type TrimTable = corrects_depth(Grid) | in_volume_table | missing
 
 // `tanks` is in the order that the file first names them. `vcf` has a row for each temperature, and
 // a column for each density.
-pub data Tables { tanks: Map<Text, TankTables>, vcf: Grid }
+pub type Tables { pub readonly tanks: Map<Text, TankTables>, pub readonly vcf: Grid }
+  claim are_plausible_factors(@vcf.entries)
+
+// Warmer oil never shrinks, so no factor is greater than the one above it.
+spec fn are_plausible_factors(entries: [List<Figure>]) -> Bool {
+  every i, factors in entries {
+    every j, factor in factors {
+      0.5 <= factor <= 1.5 and if i > 0 { j < entries[i - 1].size and factor <= entries[i - 1][j] }
+    }
+  }
+}
 
 pub table Kind | row_name: Str | column_name: Str {
   volume       | "depth"       | "trim"
