@@ -32,6 +32,8 @@
     masses alone.
 16. That column adds up exactly, as it's printed, and ends on the delivered figure of rule 5.
 17. `--by-tank` changes nothing else that's printed, nor the exit code.
+18. No figure is printed from a vcf table with an entry that's below 0.5, above 1.5, or greater than
+    the one above it.
 
 ## Other rules
 
@@ -57,8 +59,8 @@
   number below a million with at most six places, though it isn't used.
 - Readings are used as they're entered, and needn't be multiples of their steps.
 - A density of 1.1 or less is refused, since it's probably in kg/L.
-- A table is refused if it has a blank entry, a volume that's negative or falls as the depth rises,
-  or a volume correction factor that isn't above 0.
+- A table is refused if it has a blank entry, or a volume that's negative or falls as the depth rises.
+- A vcf that rises is refused at the warmer row's line, though the slip may be in the row above.
 - A row is also a comment if its first cell is `#`, or is quoted and starts with `# `, since that's
   how a spreadsheet saves one.
 - The last line needn't be ended, so a file that's cut off inside its last number is read as it is.

@@ -210,9 +210,10 @@ test "the sheet says when the volume table allows for trim" with scenarios {
 
 test "a stage or a total that reaches a million is refused by name" with scenarios {
   with_example(() => {
-    write_file("tables", tables_text.replace("0.9759", "999999"))
+    write_file("tables", bare_tables.replace("90.125", "900000").replace("0.98", "1.5"))
+    write_file("readings", bare_readings("0"))
     expect run_command(command)
-      == refused("opening 1P: standard_volume reaches a million, which is too large")
+      == refused("opening T: standard_volume reaches a million, which is too large")
 
     write_file("tables", tables_text.replace("575.960", "900000").replace("575.188", "900000"))
     expect run_with("5230,45.5,991.2\n1S,5185", "6000,45.5,991.2\n1S,6000")

@@ -32,6 +32,8 @@ pub table Kind | row_name: Str | column_name: Str {
 pub fn parse(text: Str) -> Tables {
   var grids = Map<(Kind, Text), Grid>(), tanks_by_trim = Set<Text>()
   for section in input.sections(text) {
+    invariant if grids.get((:vcf, "")) is some(vcf) { are_plausible_factors(vcf.entries) }
+
     (kind, tank) = parse_title(section)
     if grids.has((kind, tank)) {
       fail section.heading.mistake("[{section.title}] is given twice")
@@ -80,6 +82,8 @@ fn parse_title(section: Section) -> (Kind, Text) {
 }
 
 fn parse_grid(section: Section, kind: Kind) -> Grid {
+  claim if succeeds and kind is :vcf { are_plausible_factors(result.entries) }
+
   if section.rows.size < 2 {
     fail section.heading.mistake("[{section.title}] has no entries")
   }
@@ -87,7 +91,9 @@ fn parse_grid(section: Section, kind: Kind) -> Grid {
   columns = parse_columns(section.rows[0], kind)
 
   var headings = List<Figure>(), entries = List<List<Figure>>()
-  for row in section.rows[1..] {
+  for done, row in section.rows[1..] {
+    invariant entries.size == done and every figures in entries { figures.size == columns.size }
+
     if row.cells.size != columns.size + 1 {
       fail row.mistake("expected {columns.size + 1} cells, but found {row.cells.size}")
     }
@@ -99,14 +105,11 @@ fn parse_grid(section: Section, kind: Kind) -> Grid {
 
     figures = row.cells[1..].map(cell => row.number(cell))
     if kind is :volume { check_volumes(row, figures, entries.last()) }
-    if kind is :vcf and figures.any(factor => factor <= 0) {
-      fail row.mistake("a volume correction factor has to be above 0")
-    }
-
     headings.push(heading)
     entries.push(figures)
   }
 
+  if kind is :vcf { check_factors(section.rows[1..], entries) }
   Grid { rows: headings, columns, entries }
 }
 
@@ -136,6 +139,32 @@ fn check_volumes(row: Row, volumes: [Figure], shallower: read List<Figure>?) {
     if volume < 0 { fail row.mistake("a volume can't be negative") }
     if shallower is some(before) and volume < before[column] {
       fail row.mistake("a volume can't be less than the one at the depth before it")
+    }
+  }
+}
+
+// A factor that's far from 1, or that rises, is a slip in copying the table. It's quoted as it's
+// written in `rows`, so that it can be searched for.
+fn check_factors(rows: [Row], entries: [List<Figure>]) {
+  proved require rows.size == entries.size and every i, factors in entries {
+    factors.size == entries[0].size and rows[i].cells.size == factors.size + 1
+  }
+
+  claim succeeds == are_plausible_factors(entries)
+
+  for at, row in rows {
+    for column, factor in entries[at] {
+      cell = row.cells[column + 1]
+      if factor < 0.5 or factor > 1.5 {
+        fail row.mistake("a volume correction factor has to be from 0.5 to 1.5, but found {cell}")
+      }
+
+      if at > 0 and factor > entries[at - 1][column] {
+        fail row.mistake(
+          "a volume correction factor can't rise with the temperature, "
+            + "but {cell} is greater than the {rows[at - 1].cells[column + 1]} above it"
+        )
+      }
     }
   }
 }

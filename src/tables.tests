@@ -25,7 +25,7 @@ test refusal {
   "2000,183.275", "1000,183.275"      => "8: each depth has to be above the one before it"
   "183.275", "18.3275"                => "8: a volume can't be less than the one at the depth before it"
   "0.412", "-0.412"                   => "6: a volume can't be negative"
-  "0.9830", "0"                       => "50: a volume correction factor has to be above 0"
+  "0.9830", "0"                       => "50: a volume correction factor has to be from 0.5 to 1.5, but found 0"
   "980,985", "985,980"                => "48: each density has to be above the one before it"
   "temperature,", "density,"          => "48: expected the word temperature, and then each column's density"
 }
@@ -46,4 +46,13 @@ test "trim can't be corrected for twice" {
 test "a volume table's header names both of its forms when it's neither" {
   expect refusal("depth,volume", each("depth,m3", "depth"))
     .starts_with("5: expected depth,volume or")
+}
+
+test "a vcf may be 0.5 or 1.5, or equal the one above it, but no more than that" {
+  expect refusal("0.9896", "1.5") == "accepted"
+  expect refusal("0.9692", each("0.5", "0.9761")) == "accepted"
+  expect refusal("0.9896", "1.500001").ends_with("from 0.5 to 1.5, but found 1.500001")
+  expect refusal("0.9692", "0.499999").ends_with("from 0.5 to 1.5, but found 0.499999")
+  expect refusal("0.9692", "0.976101").ends_with("0.976101 is greater than the 0.9761 above it")
+  expect refusal("0.9826", "0.9897").ends_with("0.9897 is greater than the 0.9896 above it")
 }

@@ -89,7 +89,7 @@ test "a density in kg/L is refused" {
 }
 
 test "a stage that reaches a million is refused" {
-  barge = tables_text.replace("0.9759", "999999")
+  barge = "[volume 1P]\ndepth,volume\n5230,900000\n[vcf]\ntemperature,991.2\n45.5,1.5"
   expect port_tank(level, warm, barge_text: barge) fails Refusal.too_large(:standard_volume)
 }
 

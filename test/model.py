@@ -211,6 +211,10 @@ def make_up(rng):
     depths, trims, heels = [0, 700, 1000, 2500, 3100, 6000], [-1, 0, 2, 3], [-2, 0, 1]
     temperatures, densities = [15, 30, 37, 60], [840, 900, 991]
     tables = {"vcf": table(temperatures, densities, lambda _: number(0.96, 1, 100_000))}
+    for density in densities:  # Warmer oil never shrinks.
+        falling = sorted((row[density] for row in tables["vcf"].values()), reverse=True)
+        for row, factor in zip(tables["vcf"].values(), falling):
+            row[density] = factor
     tanks = ["1P", "1S", "2C", "2P"]
     for tank in tanks:
         is_by_trim = rng.random() < 0.5
