@@ -573,3 +573,16 @@ test "a miscopied vcf is refused, wherever the readings fall" with scenarios {
     expect run_command(command) == refused("tables:49: {out_of_range} 9.896")
   })
 }
+
+test "a count of places isn't taken as a rounding step" with scenarios {
+  with_example(() => {
+    advice = "It isn't a count of places: 0.001 keeps three places"
+    write_file("contract", contract_text.replace("mass,0.001", "mass,3"))
+    expect run_command(command)
+      == refused("contract:9: the rounding step for mass has to be at most 1. {advice}")
+
+    write_file("contract", contract_text.replace("vcf,0.0001", "vcf,4"))
+    expect run_command(command)
+      == refused("contract:6: the rounding step for vcf has to be below 1. {advice}")
+  })
+}
