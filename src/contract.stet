@@ -12,6 +12,14 @@ pub table Weighing | buoyancy: Figure {
 
 pub type Contract { roundings: List<Rounding>, steps: List<Step>, pub readonly weighing: Weighing }
   where roundings.size == Stage.all.size and steps.size == Reading.all.size
+  claim every stage: Stage { is_fine_enough(stage, @roundings[Int(stage)].step) }
+
+// Only a depth may be rounded to more than a whole unit, and a factor always keeps a fraction.
+spec fn is_fine_enough(stage: Stage, step: Step) -> Bool {
+  (if step > 1 {
+    stage is :trim_correction | :list_correction | :corrected_depth
+  }) and (if stage is :vcf | :wcf { step < 1 })
+}
 
 pub fn Contract.rounding(self, stage: Stage) -> Rounding { @roundings[Int(stage)] }
 
