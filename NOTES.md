@@ -34,6 +34,8 @@
 17. `--by-tank` changes nothing else that's printed, nor the exit code.
 18. No figure is printed from a vcf table with an entry that's below 0.5, above 1.5, or greater than
     the one above it.
+19. No figure is printed from a contract that rounds a volume, a mass or a total to a step above 1, or
+    the vcf or wcf to a step of 1 or more.
 
 ## Other rules
 

@@ -40,14 +40,13 @@ test "what the shares leave over never changes a share or the delivered figure" 
   expect column([(1.005, 0), (1.005, 0)], "0.01,half_up") == ([1.01, 1.01], -0.01, 2.01)
   expect column([(1.4, 0), (1.4, 0), (1.4, 0), (1.4, 0)], "1,half_up") == ([1, 1, 1, 1], 2, 6)
   expect column([(368.835, 0.401)], "1,half_up") == ([368], 1, 369)
+  expect column([(0.001, 0), (0.001, 0), (0.001, 0)], "1,up") == ([1, 1, 1], -2, 1)
 }
 
 test "fuel that only moves between tanks isn't delivered" {
   expect column([(5.5, 0), (0, 5.5)], "1,ceiling") == ([6, -5], -1, 0)
 }
 
-test "a share or the rounding may reach a million" {
+test "a share may reach a million" {
   expect column([(0, 999_999.9)], "1,floor") == ([-1_000_000], 1, -999_999)
-  expect column([(1, 0), (1, 0), (1, 0)], "900000,up")
-    == ([900_000, 900_000, 900_000], -1_800_000, 900_000)
 }

@@ -29,11 +29,16 @@ pub fn parse(text: Str) -> Contract {
   var roundings = Map<Stage, Rounding>(), steps = Map<Reading, Step>()
   var weighing: Weighing? = none
   for row in input.rows(text) {
+    invariant every stage, rounding in roundings { is_fine_enough(stage, rounding.step) }
+
     match row.cells {
       ["round", name, step, mode] => {
         stage = Stage.from_name(name) else fail unknown(row, name, Stage.all.map(it => it.name))
         if roundings.has(stage) { fail row.mistake("{name} already has a rounding") }
-        roundings[stage] = Rounding { step: parse_step(row, step), mode: parse_mode(row, mode) }
+        roundings[stage] = Rounding {
+          step: parse_rounding_step(row, stage, step),
+          mode: parse_mode(row, mode),
+        }
       }
       ["step", name, step] => {
         reading =
@@ -59,6 +64,21 @@ pub fn parse(text: Str) -> Contract {
 
 fn parse_step(row: Row, cell: Str) -> Step {
   Step.of(row.number(cell)) else fail row.mistake("a step has to be above 0, as 0.001 is")
+}
+
+// A step that's too coarse for its stage was probably meant as a count of places.
+fn parse_rounding_step(row: Row, stage: Stage, cell: Str) -> Step {
+  step = parse_step(row, cell)
+  limit = match stage {
+    :observed_volume | :standard_volume | :mass | :total if step > 1 => "at most 1"
+    :vcf | :wcf if step >= 1 => "below 1"
+    else => return step
+  }
+
+  fail row.mistake(
+    "the rounding step for {stage.name} has to be {limit}. "
+      + "It isn't a count of places: 0.001 keeps three places"
+  )
 }
 
 fn parse_mode(row: Row, cell: Str) -> Round {

@@ -31,3 +31,21 @@ test "an unknown stage, mode or reading is refused" {
   expect refusal("0.01,half_up", "0.01,nearest").starts_with("10: found \"nearest\"")
   expect refusal("step,list", "step,heel").starts_with("14: found \"heel\"")
 }
+
+test "a volume or a mass may be rounded to whole units, and no further" {
+  row = each("observed_volume,0.001", "standard_volume,0.001", "mass,0.001", "total,0.01")
+  stage = row.cut(',').0
+  expect refusal(row, "{stage},1") == "accepted"
+  expect refusal(row, "{stage},1.000001").contains("step for {stage} has to be at most 1.")
+}
+
+test "a factor can't be rounded to whole units" {
+  stage = each("vcf", "wcf")
+  expect refusal("{stage},0.0001", "{stage},0.999999") == "accepted"
+  expect refusal("{stage},0.0001", "{stage},1").contains("step for {stage} has to be below 1.")
+}
+
+test "a depth's rounding and a reading's step may be above 1" {
+  row = each("trim_correction,1", "list_correction,1", "corrected_depth,1", "step,depth,1")
+  expect refusal(row, "{row}0") == "accepted"
+}

@@ -41,12 +41,12 @@ test "$(grep -Ec ' depth +4321 +4421 +\+1\.00$' out)" = 5000
 test "$(grep -Ec ' depth +3321 +empty +\+33\.21$' out)" = 5000
 grep -q '^Our 50000.00 t becomes 221050.00 t, a change of +171050.00 t.$' out
 
-# Rounded down to 3 t, each tank's 10 t is 9, but the totals are 216,048 and 166,050.
-sed 's/total,0.01,half_up/total,3,down/' contract.csv > coarse.csv
+# Rounded down to 0.3 t, each tank's 10 t is 9.9, but the totals are 216,049.8 and 166,050.
+sed 's/total,0.01,half_up/total,0.3,down/' contract.csv > coarse.csv
 "$PROGRAM" tables.csv coarse.csv readings.csv --by-tank > out
-test "$(grep -Ec '^T[0-9]+ +9$' out)" = 5000
-grep -q '^\[rounding\]   4998$' out
-grep -q '^delivered   49998$' out
+test "$(grep -Ec '^T[0-9]+ +9\.9$' out)" = 5000
+grep -q '^\[rounding\]    499\.8$' out
+grep -q '^delivered   49999\.8$' out
 
 # Of those 5,000 tanks, the odd ones are left out and the even ones are stripped.
 sed '/^T[0-9]*[13579],/d; s/,3321,/,empty,/' readings.csv > stripped.csv
