@@ -586,3 +586,32 @@ test "a count of places isn't taken as a rounding step" with scenarios {
       == refused("contract:6: the rounding step for vcf has to be below 1. {advice}")
   })
 }
+
+// All that's printed between the sheet's delivered line and the step effects.
+fn below_sheet(result: CommandResult) -> Text {
+  expect (result.exit_code, result.stderr) == (0, "")
+  (above, _) = result.stdout.cut_text("Change in")
+  above.split_text("  t\n").last() else panic("there's no sheet")
+}
+
+test "a tank that gained fuel is named, between those not gauged and what each gave"
+    with scenarios {
+  with_example(() => {
+    warning = "Gained 75.097 t, so check its readings: 1P"
+    expect below_sheet(run_with("5230", "523")) == "\n{warning}\n\n"
+
+    write_file("tables", tables_with_slop)
+    expect below_sheet(run_command("{command} --by-tank")).lines() == [
+      "",
+      "Not gauged, so not counted: slop",
+      "",
+      warning,
+      "",
+      "What each tank gave, in tonnes:",
+      "1P         -75.10",
+      "1S         362.74",
+      "delivered  287.64",
+      "",
+    ]
+  })
+}
