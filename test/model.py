@@ -189,10 +189,26 @@ def is_of_empty_tank(sheet, label):
 
 
 def not_gauged(tables, readings):
-    """Returns all that's printed between the delivered line and the step effects."""
     named = dict.fromkeys(title.split()[1] for title in tables if title != "vcf")
-    lines = [f"Not gauged, so not counted: {tank}\n" for tank in named if tank not in tank_names(readings)]
-    return "".join(["\n", *lines, "\n"]) if lines else "\n"
+    return [f"Not gauged, so not counted: {tank}\n" for tank in named if tank not in tank_names(readings)]
+
+
+def gained(terms, readings, ours):
+    lines = []
+    for tank in tank_names(readings):
+        rise = ours[f"closing {tank} mass"] - ours[f"opening {tank} mass"]
+        if rise > 0:
+            lines.append(f"Gained {show(rise, terms['mass'][0])} t, so check its readings: {tank}\n")
+            seen["a gain in a barge that gave" if ours["delivered"] > 0 else "a gain in a barge that didn't"] += 1
+            seen["a gain from empty"] += ours[f"opening {tank} depth"] == EMPTY
+    seen["several gains"] += len(lines) > 1
+    return lines
+
+
+def below_sheet(tables, terms, readings, ours):
+    """Returns all that's printed between the delivered line and the step effects."""
+    groups = [not_gauged(tables, readings), gained(terms, readings, ours)]
+    return "\n" + "".join("".join(lines) + "\n" for lines in groups if lines)
 
 
 def make_up(rng):
@@ -496,7 +512,7 @@ def check(seed):
 
     assert result.returncode == 0, (seed, result.stderr)
     sheet, warnings, effects = split_output(result.stdout)
-    assert warnings == not_gauged(tables, readings), seed
+    assert warnings == below_sheet(*case, expected), (seed, warnings)
     assert [(row[1], value_of(row[2])) for row in cells_of(sheet, 1)] == list(expected.items()), seed
 
     printed = [[row[0]] + [value_of(c) for c in row[2:]] for row in cells_of(effects, 2)]
@@ -537,5 +553,6 @@ kinds += [f"departure refused: {name} outside" for name in [*READING_STEPS, "cor
 kinds += [f"departure refused: {why}" for why in ["a dip alone", "their figure is too large", "too large"]]
 kinds += [f"departure refused: {why}" for why in ["no trim table", "no list table", "dip beyond the volume table"]]
 kinds += ["a tank gave", "a tank gained", "a tank didn't change"]
+kinds += ["a gain in a barge that gave", "a gain in a barge that didn't", "a gain from empty", "several gains"]
 kinds += ["rounding adds", "rounding takes away", "no rounding row"]
 assert seen["worked out"] >= 200 and all(seen[kind] >= 5 for kind in kinds), seen
