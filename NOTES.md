@@ -36,6 +36,7 @@
     the one above it.
 19. No figure is printed from a contract that rounds a volume, a mass or a total to a step above 1, or
     the vcf or wcf to a step of 1 or more.
+20. A tank is named as having gained exactly when its printed mass rose.
 
 ## Other rules
 

@@ -1,4 +1,4 @@
-// What each tank gave, as a column that adds up to the delivered figure.
+// What each tank gave, as a column that adds up to the delivered figure, and which tanks gained.
 import ./contract { Contract }
 import ./delivery { Delivery, GaugedTank }
 import ./figure { Millionths }
@@ -50,4 +50,37 @@ pub fn break_down(terms: Contract, worked: Delivery) -> Breakdown {
   delivered = worked.delivered()
   rounding_units = i128(delivered.units) - shares.sum(share => i128(share.tonnes.units))
   Breakdown { shares, rounding_units, delivered }
+}
+
+// `tonnes` is the closing mass minus the opening mass. Unlike a share, it isn't rounded.
+pub data Gain { tank: Text, tonnes: Millionths }
+
+// In the sheet's order.
+pub fn gains(worked: Delivery) -> List<Gain> {
+  spec before = worked.opening.tanks
+  spec after = worked.closing.tanks
+
+  proved require before.size == after.size and every i, one in before { one.name == after[i].name }
+
+  // Every tank whose mass rose is named, whatever the other tanks did.
+  claim every i, one in before {
+    if after[i].mass() > one.mass() {
+      any gain in result { gain.tank == one.name }
+    }
+  }
+
+  // No other tank is, and each figure is exactly what that tank's mass rose by.
+  claim every gain in result {
+    gain.tonnes > 0 and any i, one in before {
+      gain.tank == one.name and one.mass().units + gain.tonnes.units == after[i].mass().units
+    }
+  }
+
+  var found = List<Gain>()
+  for at, opening in worked.opening.tanks {
+    tonnes = worked.closing.tanks[at].mass() - opening.mass()
+    if tonnes > 0 { found.push(Gain { tank: opening.name, tonnes }) }
+  }
+
+  found
 }

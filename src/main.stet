@@ -66,6 +66,15 @@ fn run(options: Options) -> Outcome {
     last readings.parse returned parsed and parsed == entered
   }
 
+  // The tanks that gained in our own delivery are named, whatever the options.
+  claim if succeeds { report.gains called }
+  claim before report.gains(named, _) {
+    last by_tank.gains(delivered) returned found
+      and found == named
+      and last delivery.work_out returned our_delivery
+      and identical(delivered, our_delivery)
+  }
+
   // What each tank gave is printed just when it's asked for. It's of our own delivery, has each
   // tank on the sheet once, and ends on the sheet's own delivered figure.
   claim if succeeds { (report.breakdown called) == options.by_tank }
@@ -144,6 +153,7 @@ fn run(options: Options) -> Outcome {
   left_out = delivery.not_gauged(barge, given.opening)  // Both gaugings have the same tanks.
   total_step = terms.rounding(:total).step
   var output = report.worksheet(ours) + report.not_gauged(left_out)
+  output += report.gains(by_tank.gains(worked), terms.rounding(:mass).step)
   if options.by_tank {
     output += report.breakdown(by_tank.break_down(terms, worked), total_step)
   }

@@ -496,6 +496,7 @@ test "the tanks are in the sheet's order, and one that gained fuel is negative" 
       .replace("1P,5230", "1S,2100,46,991.2\n1P,5230")
       .replace("1367", "2300")
     expect_by_tank(given, ["1S         -16.47", "1P         364.41", "delivered  347.94"])
+    expect below_sheet(run_command(command)) == "\nGained 16.469 t, so check its readings: 1S\n\n"
   })
 }
 
@@ -520,6 +521,7 @@ test "what a tank gave is rounded and printed like a total" with scenarios {
     write_file("contract", contract_text.replace("total,0.01,half_up", "total,0.1,floor"))
     given = readings_text.replace("5185,46,991.2", "empty").replace("1367", "400")
     expect_by_tank(given, ["1P         364.4", "1S         -29.8", "delivered  334.6"])
+    expect below_sheet(run_command(command)) == "\nGained 29.778 t, so check its readings: 1S\n\n"
   })
 }
 
@@ -590,8 +592,9 @@ test "a count of places isn't taken as a rounding step" with scenarios {
 // All that's printed between the sheet's delivered line and the step effects.
 fn below_sheet(result: CommandResult) -> Text {
   expect (result.exit_code, result.stderr) == (0, "")
-  (above, _) = result.stdout.cut_text("Change in")
-  above.split_text("  t\n").last() else panic("there's no sheet")
+  rest = result.stdout.cut_text("  delivered ").1 else panic("there's no sheet")
+  below = rest.cut('\n').1 else panic("every line is ended")
+  below.cut_text("Change in").0
 }
 
 test "a tank that gained fuel is named, between those not gauged and what each gave"
@@ -613,5 +616,32 @@ test "a tank that gained fuel is named, between those not gauged and what each g
       "delivered  287.64",
       "",
     ]
+  })
+}
+
+test "each tank that gained is named in the sheet's order, even if the barge gained"
+    with scenarios {
+  with_example(() => {
+    columns = "tank,depth,temperature,density"
+    swapped = "[opening]\ntrim,1.6\nlist,0\n{columns}\n1S,empty\n1P,1412,44,991.2\n"
+      + "[closing]\ntrim,0.75\nlist,-0.5\n{columns}\n1P,5230,45.5,991.2\n1S,5185,46,991.2\n"
+    write_file("readings", swapped)
+    expect below_sheet(run_command(command)).lines() == [
+      "",
+      "Gained 476.560 t, so check its readings: 1S",
+      "Gained 364.413 t, so check its readings: 1P",
+      "",
+    ]
+  })
+}
+
+test "a gain is named just when it shows in the printed masses" with scenarios {
+  with_example(() => {
+    write_file("tables", bare_tables.replace("90.125", "0.9"))
+    write_file("readings", bare_readings("0").replace("900,40,990\n[", "899,40,990\n["))
+    expect below_sheet(run_command(command)) == "\nGained 0.001 t, so check its readings: T\n\n"
+
+    write_file("contract", contract_text.replace("mass,0.001", "mass,0.1"))
+    expect below_sheet(run_command(command)) == "\n"
   })
 }

@@ -1,7 +1,7 @@
 // All the wording: the sheet, what each tank gave, the effects of a step, the comparison, the
 // reconciliation, and why a delivery is refused.
 import unicode
-import ./by_tank { Breakdown }
+import ./by_tank { Breakdown, Gain }
 import ./customer { Verdict, Worksheet }
 import ./delivery
 import ./effects { Effect }
@@ -51,6 +51,18 @@ fn note(line: Line) -> Text {
 pub fn not_gauged(tanks: [Text]) -> Text {
   if tanks.is_empty() { return "" }
   "\n" + tanks.map(name => "Not gauged, so not counted: {name}\n").join("")
+}
+
+// `mass_step` is what the masses are rounded to.
+pub fn gains(found: [Gain], mass_step: Step) -> Text {
+  if found.is_empty() { return "" }
+
+  var text = "\n"
+  for gain in found {
+    text.add("Gained {show(gain.tonnes, mass_step)} t, so check its readings: {gain.tank}\n")
+  }
+
+  text
 }
 
 // `total_step` is what the totals are rounded to.

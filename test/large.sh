@@ -54,3 +54,8 @@ sed '/^T[0-9]*[13579],/d; s/,3321,/,empty,/' readings.csv > stripped.csv
 grep -Eq 'delivered +108025\.00  t' out
 test "$(grep -c '^Not gauged' out)" = 2500
 grep -q 'agrees on all that it gives: 10004 of 37507 lines' out
+
+# Every tank gains 1,000 mm.
+sed 's/,3321,/,5321,/' readings.csv > gained.csv
+"$PROGRAM" tables.csv contract.csv gained.csv > out
+test "$(grep -c '^Gained 10\.000 t, so check its readings: T' out)" = 5000
