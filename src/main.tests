@@ -645,3 +645,35 @@ test "a gain is named just when it shows in the printed masses" with scenarios {
     expect below_sheet(run_command(command)) == "\n"
   })
 }
+
+test "a comment of several lines is passed over in every file" with scenarios {
+  with_example(() => {
+    comment = "\"# Barge A\nVoyage 12\",,,\n"
+    write_file("tables", comment + tables_text)
+    write_file("contract", comment + contract_text)
+    write_file("readings", comment + readings_text)
+    expect run_command(command) == CommandResult { stdout: example_output }
+
+    offer = "\"# Their first offer:\n[delivery]\ndelivered,700\",,,\n"
+    expect compare_with(offer + customer_text) == judged(1, [
+      "The customer's worksheet first disagrees at line 10, opening 1P vcf:",
+      "  ours    0.9791",
+      "  theirs  0.9790  (line 9 of their file)",
+      "It leaves out 2 earlier lines, which couldn't be compared.",
+    ])
+
+    expect_by_tank(comment + readings_text.replace("1412", "1410"), [
+      "1P          364.60",
+      "1S          362.74",
+      "[rounding]   -0.01",
+      "delivered   727.33",
+    ])
+  })
+}
+
+test "a quantity inside a comment's later cell isn't taken as agreed" with scenarios {
+  with_example(() => {
+    remarks = "# Remarks,\"Their first offer:\n[delivery]\ndelivered,727.15\n# withdrawn\"\n"
+    expect compare_with(remarks + readings_text) == refused("customer:1: a quote isn't closed")
+  })
+}
