@@ -40,3 +40,39 @@ test "a tank can't have a name that would read as something else" {
   expect row.tank_name("#1 Port") == "#1 Port"
   expect row.tank_name(each("", "total", "# 1", "[1]", "1\u{1b}P")) fails Mistake { .. }
 }
+
+// What a cell's text is drawn from.
+table Piece | written: Str {
+  word      | "a"
+  space     | " "
+  comma     | ","
+  quote     | "\""
+  mark      | "# "
+  line_end  | "\n"
+  figures   | "\ndelivered,7\n"
+}
+
+fn text_of(pieces: [Piece]) -> Text { pieces.map(piece => piece.written).join("") }
+
+test "a spreadsheet's comment is passed over whole, or refused where a later cell runs on" (
+  first: List<Piece>,
+  later: List<List<Piece>>,
+) {
+  cells: List<Text> = ["# {text_of(first)}"] + later.map(pieces => text_of(pieces))
+  var saved = csv.Writer.for_programs(',', line_ending: :lf)
+  saved.write_row(cells)
+  text = "a,1\n{saved.take_text()}b,2\n".replace("\n", each("\n", "\r\n"))
+
+  first_ends_on = 2 + cells[0].count("\n")
+  if cells[1..].any(cell => cell.has('\n')) {
+    expect refusal(text) == "{first_ends_on}: a quote isn't closed"
+  } else {
+    expect rows(text)
+      == [Row { line: 1, cells: ["a", "1"] }, Row { line: first_ends_on + 1, cells: ["b", "2"] }]
+  }
+}
+
+fn refusal(text: Str) -> Text {
+  _ = rows(text) catch e { return "{e.line else 0}: {e.message}" }
+  "accepted"
+}
