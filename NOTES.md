@@ -37,6 +37,7 @@
 19. No figure is printed from a contract that rounds a volume, a mass or a total to a step above 1, or
     the vcf or wcf to a step of 1 or more.
 20. A tank is named as having gained exactly when its printed mass rose.
+21. Nothing inside a comment is ever read as a figure.
 
 ## Other rules
 
@@ -66,6 +67,10 @@
 - A vcf that rises is refused at the warmer row's line, though the slip may be in the row above.
 - A row is also a comment if its first cell is `#`, or is quoted and starts with `# `, since that's
   how a spreadsheet saves one.
+- A cell starts with a quote only if no space comes before it. So `# he said, "wait` is a comment of
+  one line.
+- A comment's quoted first cell has to end at its closing quote. If text follows that quote, it's
+  refused at the line where it opened, since the quote may belong to a later row.
 - The last line needn't be ended, so a file that's cut off inside its last number is read as it is.
 - A line ends with LF or CR LF. Any other line break inside one, such as a lone CR or U+2028, is
   refused, even in a comment.

@@ -37,22 +37,78 @@ fn check_one_line(content: Str, line: Int) {
   }
 }
 
+fn csv_mistake(kind: csv.ErrorKind, line: Int) -> Mistake {
+  Mistake { line, message: "{kind.message()}" }
+}
+
+// `inside` starts within a quoted cell. Returns none if that's still open at its end.
+fn after_closing_quote(inside: Str) -> Str? {
+  var rest = inside
+  loop {
+    after = try rest.cut('"').1
+    rest = after.strip_prefix("\"") else return after  // A doubled quote is part of the cell.
+  }
+}
+
+// A comment needn't be valid CSV. But if one of these cells ran on, its next line would be read as
+// a row.
+fn check_cells_close(cells: Str, line: Int) {
+  var rest = cells
+  loop {
+    if rest.strip_prefix("\"") is some(inside) {
+      rest = after_closing_quote(inside) else fail csv_mistake(:unclosed_quote, line)
+    }
+
+    rest = rest.cut(',').1 else return
+  }
+}
+
+// Takes one line's part of a comment's quoted first cell, and returns whether the cell ends there.
+fn closes_comment(inside: Str, line: Int, opened_on: Int) -> Bool {
+  rest = after_closing_quote(inside) else return false
+
+  // The comment's own closing quote may be missing, and then this one would hide the rows between.
+  if not rest.is_empty() and not rest.starts_with(",") {
+    if line == opened_on { fail csv_mistake(:text_after_quote, line) }
+    message = "a quote isn't closed, since there's text after the one on line {line}"
+    fail Mistake { line: opened_on, message }
+  }
+
+  check_cells_close(rest, line)
+  true
+}
+
 // Leaves out comments and blank rows, and the empty cells that a spreadsheet pads a row with.
 pub fn rows(text: Str) -> List<Row> {
   var found = List<Row>()
+  var open_comment: Int? = none  // the first line of a comment that's running on
   for index, content in text.trim_prefix("\u{feff}").lines() {
     line = index + 1
     check_one_line(content.trim(), line)
 
-    // Each line is parsed alone, so that a comment needn't be valid CSV.
-    if is_comment(content.trim()) { continue }
-    parsed = csv.rows(content, ',') catch e { fail Mistake { line, message: "{e.kind.message()}" } }
+    if open_comment is some(opened_on) {
+      if closes_comment(content, line, opened_on) { open_comment = none }
+      continue
+    }
+
+    if content.strip_prefix("\"# ") is some(inside) {
+      if not closes_comment(inside, line, line) { open_comment = line }
+      continue
+    }
+
+    if is_comment(content.cut(',').0.trim()) {
+      check_cells_close(content, line)
+      continue
+    }
+
+    parsed = csv.rows(content, ',') catch e { fail csv_mistake(e.kind, line) }
     written = parsed.first() else continue
     last = written.find_last_where(cell => not cell.is_blank()) else continue
     cells: List<Text> = written[..=last].map(cell => Text(cell.trim()))
     if not is_comment(cells[0]) { found.push(Row { line, cells }) }
   }
 
+  if open_comment is some(opened_on) { fail csv_mistake(:unclosed_quote, opened_on) }
   found
 }
 

@@ -76,3 +76,26 @@ fn refusal(text: Str) -> Text {
   _ = rows(text) catch e { return "{e.line else 0}: {e.message}" }
   "accepted"
 }
+
+test refusal {
+  "a\n\"# one\nb,2\n"            => "2: a quote isn't closed"
+  "a\n\"# one\ntwo\"\""          => "2: a quote isn't closed"
+  "\"# one\ntwo\",\"three\n# \"" => "2: a quote isn't closed"
+  "# a 6\" pipe,\"b\" c,\"d"     => "1: a quote isn't closed"
+  "\"#1P\nb\""                   => "1: a quote isn't closed"
+  "\"#\nb\""                     => "1: a quote isn't closed"
+  "a,\"# one\ntwo\""             => "1: a quote isn't closed"
+  "\"# one\" two"                => "1: there's text after a cell's closing quote"
+  "\"# one\ntwo\rthree\""        => "2: a CR isn't followed by an LF"
+}
+
+test "a comment that lacks its closing quote isn't closed by one that has text after it" {
+  expect refusal("\"# one\nb,2\n{each("# a 6\" pipe", "\"c\",3", "\"# two\"")}")
+    == "1: a quote isn't closed, since there's text after the one on line 3"
+}
+
+test "a quote that leaves no cell open is harmless in a comment" {
+  start = each("# one", "#", "\"# one\"", "\"# \n\"")
+  found = rows("{start},{each("a 6\" pipe", " \"a", "\"a,\" b", "\"\"")}\nb,2")
+  expect found.map(row => row.cells.join(",")) == ["b,2"]
+}
