@@ -677,3 +677,15 @@ test "a quantity inside a comment's later cell isn't taken as agreed" with scena
     expect compare_with(remarks + readings_text) == refused("customer:1: a quote isn't closed")
   })
 }
+
+test "a no-break space doesn't make another tank" with scenarios {
+  with_example(() => {
+    plain = compare_with(customer_text)
+    expect compare_with(customer_text.replace("1S", "1S\u{a0}")) == plain
+
+    write_file("tables", tables_text.replace("volume 1S", "volume\u{a0}1S"))
+    write_file("contract", contract_text.replace("in_air", "\u{a0}in_air"))
+    write_file("readings", readings_text.replace("5230", "5230\u{a0}"))
+    expect compare_with(customer_text) == plain
+  })
+}
