@@ -99,3 +99,14 @@ test "a quote that leaves no cell open is harmless in a comment" {
   found = rows("{start},{each("a 6\" pipe", " \"a", "\"a,\" b", "\"\"")}\nb,2")
   expect found.map(row => row.cells.join(",")) == ["b,2"]
 }
+
+test "a no-break space is read just as a plain one is, wherever it is" (
+  before: List<Piece>,
+  after: List<Piece>,
+) {
+  start = each("", "#", "\"#", "[volume") + text_of(before)
+  plain = "{start} {text_of(after)}"
+  pasted = "{start}\u{a0}{text_of(after)}"
+  expect refusal(pasted) == refusal(plain)
+  if refusal(plain) == "accepted" { expect rows(pasted) == rows(plain) }
+}
