@@ -82,7 +82,10 @@ fn closes_comment(inside: Str, line: Int, opened_on: Int) -> Bool {
 pub fn rows(text: Str) -> List<Row> {
   var found = List<Row>()
   var open_comment: Int? = none  // the first line of a comment that's running on
-  for index, content in text.trim_prefix("\u{feff}").lines() {
+
+  // Neither a byte-order mark nor a no-break space can be seen, so neither may change what's read.
+  plain = text.trim_prefix("\u{feff}").replace("\u{a0}", " ")
+  for index, content in plain.lines() {
     line = index + 1
     check_one_line(content.trim(), line)
 
