@@ -2,13 +2,7 @@
 
 ## Open questions about the spec
 
-1. **What should `--by-tank` show when the tanks' figures don't add up to the delivered figure?**
-   Each tank is rounded alone, while the sheet rounds its two totals, so this is common. In the example
-   with 1P closing at 1411, the tanks give 364.51 and 362.74, which make 727.25, but the sheet delivers
-   727.24. The ticket has `delivered` as the sum of the rows. SPEC.md has it as the opening total minus
-   the closing total (rule 5), and it goes on the delivery note. So `delivered` stays 727.24, and a row
-   `[rounding]  -0.01` above it makes the column add up. The ticket has no such row. The alternatives
-   are to move the difference into a tank's figure, or to let the column not add up.
+None.
 
 ## Rules that must always hold
 

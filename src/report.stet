@@ -1,5 +1,5 @@
-// All the wording: the sheet, what each tank gave, the effects of a step, the comparison, the
-// reconciliation, and why a delivery is refused.
+// All the wording: the sheet, what each tank gained or gave, the effects of a step, the comparison,
+// the reconciliation, and why a delivery is refused.
 import unicode
 import ./by_tank { Breakdown, Gain }
 import ./customer { Verdict, Worksheet }
