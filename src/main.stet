@@ -152,24 +152,28 @@ fn run(options: Options) -> Outcome {
   step_effects = effects.of_each_reading(terms, barge, given, worked)
   left_out = delivery.not_gauged(barge, given.opening)  // Both gaugings have the same tanks.
   total_step = terms.rounding(:total).step
-  var output = report.worksheet(ours) + report.not_gauged(left_out)
-  output += report.gains(by_tank.gains(worked), terms.rounding(:mass).step)
+  var parts: List<Text> = [
+    report.worksheet(ours),
+    report.not_gauged(left_out),
+    report.gains(by_tank.gains(worked), terms.rounding(:mass).step),
+  ]
   if options.by_tank {
-    output += report.breakdown(by_tank.break_down(terms, worked), total_step)
+    parts.push(report.breakdown(by_tank.break_down(terms, worked), total_step))
   }
 
-  output += "\n" + report.step_effects(step_effects, total_step)
+  parts.push(report.step_effects(step_effects, total_step))
 
-  file = options.customer else return Outcome { output, is_disputed: false }
+  file = options.customer
+    else return Outcome { output: report.join_parts(parts), is_disputed: false }
   theirs = load(file, text => customer.parse(text, ours))
   verdict = customer.compare(ours, theirs)
-  output += "\n" + report.comparison(verdict, ours, theirs)
+  parts.push(report.comparison(verdict, ours, theirs))
   if options.reconcile {
     reconciled = reconcile.line_by_line(terms, barge, worked, ours, theirs)
-    output += report.reconciliation(reconciled, total_step)
+    parts.push(report.reconciliation(reconciled, total_step))
   }
 
-  Outcome { output, is_disputed: verdict is not :agrees }
+  Outcome { output: report.join_parts(parts), is_disputed: verdict is not :agrees }
 }
 
 fn main() -> u8 {

@@ -13,6 +13,17 @@ import ./sheet { Line }
 import ./tables { Kind }
 import ./tank
 
+// Puts a blank line between the parts of the output. A part that has nothing to say is "".
+pub fn join_parts(parts: [Text]) -> Text {
+  var output = ""
+  for part in parts {
+    if not output.is_empty() and not part.is_empty() { output.add("\n") }
+    output.add(part)
+  }
+
+  output
+}
+
 pub fn worksheet(lines: [Line]) -> Text {
   var rows: List<List<Text>> = [["line", "figure", "value"]]
   for index, line in lines {
@@ -49,15 +60,12 @@ fn note(line: Line) -> Text {
 }
 
 pub fn not_gauged(tanks: [Text]) -> Text {
-  if tanks.is_empty() { return "" }
-  "\n" + tanks.map(name => "Not gauged, so not counted: {name}\n").join("")
+  tanks.map(name => "Not gauged, so not counted: {name}\n").join("")
 }
 
 // `mass_step` is what the masses are rounded to.
 pub fn gains(found: [Gain], mass_step: Step) -> Text {
-  if found.is_empty() { return "" }
-
-  var text = "\n"
+  var text = ""
   for gain in found {
     text.add("Gained {show(gain.tonnes, mass_step)} t, so check its readings: {gain.tank}\n")
   }
@@ -76,7 +84,7 @@ pub fn breakdown(found: Breakdown, total_step: Step) -> Text {
   }
 
   rows.push(["delivered", show(found.delivered, total_step)])
-  "\nWhat each tank gave, in tonnes:\n" + tabulate(rows, [:left, :right])
+  "What each tank gave, in tonnes:\n" + tabulate(rows, [:left, :right])
 }
 
 // `total_step` is what the totals are rounded to.
@@ -148,7 +156,7 @@ pub fn reconciliation(found: Reconciliation, total_step: Step) -> Text {
     ])
   }
 
-  "\nWhere their worksheet departs, and what each departure is worth in tonnes delivered:\n"
+  "Where their worksheet departs, and what each departure is worth in tonnes delivered:\n"
     + tabulate(rows, [:right, :left, :right, :right, :right])
     + "Our {show(found.start, total_step)} t becomes {show(found.end, total_step)} t, "
     + "a change of {change(found.change(), total_step)} t.\n"
