@@ -49,8 +49,8 @@ fn load<T: Owned>(file: cli.File, parse: fn(Str) -> T fails Mistake) -> T {
 fn run(options: Options) -> Outcome {
   // What's printed is the sheet of the readings that were read, and it has no label twice.
   claim before report.worksheet(shown) {
-    last delivery.work_out returned delivered
-      and sheet.is_sheet_of(shown, delivered)
+    last delivery.work_out returned our_delivery
+      and sheet.is_sheet_of(shown, our_delivery)
       and shown.all_distinct(line => line.label)
   }
 
@@ -69,18 +69,18 @@ fn run(options: Options) -> Outcome {
   // The tanks that gained in our own delivery are named, whatever the options.
   claim if succeeds { report.gains called }
   claim before report.gains(named, _) {
-    last by_tank.gains(delivered) returned found
+    last by_tank.gains(used_delivery) returned found
       and found == named
       and last delivery.work_out returned our_delivery
-      and identical(delivered, our_delivery)
+      and identical(used_delivery, our_delivery)
   }
 
   // What each tank gave is printed just when it's asked for. It's of our own delivery, has each
   // tank on the sheet once, and ends on the sheet's own delivered figure.
   claim if succeeds { (report.breakdown called) == options.by_tank }
-  claim before by_tank.break_down(used_terms, delivered) {
+  claim before by_tank.break_down(used_terms, used_delivery) {
     last delivery.work_out(our_terms, _, _) returned our_delivery
-      and identical((used_terms, delivered), (our_terms, our_delivery))
+      and identical((used_terms, used_delivery), (our_terms, our_delivery))
   }
 
   claim before report.breakdown(worded, _) {
@@ -117,12 +117,12 @@ fn run(options: Options) -> Outcome {
   // A reconciliation is printed just when it's asked for, and is of the two sheets that were
   // compared.
   claim if succeeds { (report.reconciliation called) == options.reconcile }
-  claim before reconcile.line_by_line(used_terms, used_tables, delivered, shown, stated) {
+  claim before reconcile.line_by_line(used_terms, used_tables, used_delivery, shown, stated) {
     last customer.compare(compared, parsed) returned _
       and compared == shown
       and identical(parsed, stated)
       and last delivery.work_out(our_terms, our_tables, _) returned our_delivery
-      and identical((used_terms, used_tables, delivered), (our_terms, our_tables, our_delivery))
+      and identical((used_terms, used_tables, used_delivery), (our_terms, our_tables, our_delivery))
   }
 
   claim before report.reconciliation(worded, _) {
@@ -150,11 +150,11 @@ fn run(options: Options) -> Outcome {
   prove worked.opening.has_distinct_tanks() and worked.closing.has_distinct_tanks()
   ours = sheet.lines(terms, worked)
   step_effects = effects.of_each_reading(terms, barge, given, worked)
-  left_out = delivery.not_gauged(barge, given.opening)  // Both gaugings have the same tanks.
+  not_gauged = delivery.not_gauged(barge, given.opening)  // Both gaugings have the same tanks.
   total_step = terms.rounding(:total).step
   var parts: List<Text> = [
     report.worksheet(ours),
-    report.not_gauged(left_out),
+    report.not_gauged(not_gauged),
     report.gains(by_tank.gains(worked), terms.rounding(:mass).step),
   ]
   if options.by_tank {

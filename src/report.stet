@@ -114,7 +114,7 @@ pub fn comparison(verdict: Verdict, ours: [Line], theirs: Worksheet) -> Text {
       "The customer's worksheet first disagrees at a tank that we didn't gauge.\n"
         + "Line {stated.line} of their file has {label.text()} {stated.written}.\n"
     :differs(index, stated) => difference(ours[index], index + 1, stated)
-      + left_out(customer.count_left_out(ours[..index], theirs))
+      + lines_left_out(customer.count_left_out(ours[..index], theirs))
   }
 }
 
@@ -136,7 +136,7 @@ fn difference(line: Line, number: Int, stated: customer.Stated) -> Text {
     + tabulate(rows, [:left, :left, :right])
 }
 
-fn left_out(count: Int) -> Text {
+fn lines_left_out(count: Int) -> Text {
   if count == 0 { return "" }
   "It leaves out {count.with_noun("earlier line", "earlier lines")}, which couldn't be compared.\n"
 }
