@@ -1,5 +1,5 @@
-// What all the input files share: rows of CSV, comments, and numbers.
-import csv
+// What all the input files share: rows of CSV, sections, numbers and tank names.
+import ./comment
 import ./figure { Figure }
 
 // What's wrong with a file. `line` is none if it's something that the file lacks.
@@ -19,9 +19,6 @@ pub fn number(cell: Str, line: Int) -> Figure {
 
 pub fn Row.number(self, cell: Str) -> Figure { number(cell, @line) }
 
-// A tank may be called "#1P", so a comment needs a space after its mark.
-fn is_comment(text: Str) -> Bool { text == "#" or text.starts_with("# ") }
-
 // An editor may show any of these as the end of a line, so a comment would hide the row after it.
 fn check_one_line(content: Str, line: Int) {
   for char in content.chars {
@@ -37,81 +34,27 @@ fn check_one_line(content: Str, line: Int) {
   }
 }
 
-fn csv_mistake(kind: csv.ErrorKind, line: Int) -> Mistake {
-  Mistake { line, message: "{kind.message()}" }
+// Neither a byte-order mark nor a no-break space can be seen, so neither may change what's read.
+fn as_it_looks(text: Str) -> Text { text.trim_prefix("\u{feff}").replace("\u{a0}", " ") }
+
+// Trims each cell, and drops the empty ones that a spreadsheet pads a row with. Returns none for a
+// blank row.
+fn trimmed(written: [Text]) -> Cells? {
+  last = try written.find_last_where(cell => not cell.is_blank())
+  written[..=last].map(cell => Text(cell.trim()))
 }
 
-// `inside` starts within a quoted cell. Returns none if that's still open at its end.
-fn after_closing_quote(inside: Str) -> Str? {
-  var rest = inside
-  loop {
-    after = try rest.cut('"').1
-    rest = after.strip_prefix("\"") else return after  // A doubled quote is part of the cell.
-  }
-}
-
-// A comment needn't be valid CSV. But if one of these cells ran on, its next line would be read as
-// a row.
-fn check_cells_close(cells: Str, line: Int) {
-  var rest = cells
-  loop {
-    if rest.strip_prefix("\"") is some(inside) {
-      rest = after_closing_quote(inside) else fail csv_mistake(:unclosed_quote, line)
-    }
-
-    rest = rest.cut(',').1 else return
-  }
-}
-
-// Takes one line's part of a comment's quoted first cell, and returns whether the cell ends there.
-fn closes_comment(inside: Str, line: Int, opened_on: Int) -> Bool {
-  rest = after_closing_quote(inside) else return false
-
-  // The comment's own closing quote may be missing, and then this one would hide the rows between.
-  if not rest.is_empty() and not rest.starts_with(",") {
-    if line == opened_on { fail csv_mistake(:text_after_quote, line) }
-    message = "a quote isn't closed, since there's text after the one on line {line}"
-    fail Mistake { line: opened_on, message }
-  }
-
-  check_cells_close(rest, line)
-  true
-}
-
-// Leaves out comments and blank rows, and the empty cells that a spreadsheet pads a row with.
+// Leaves out comments and blank rows.
 pub fn rows(text: Str) -> List<Row> {
-  var found = List<Row>()
-  var open_comment: Int? = none  // the first line of a comment that's running on
-
-  // Neither a byte-order mark nor a no-break space can be seen, so neither may change what's read.
-  plain = text.trim_prefix("\u{feff}").replace("\u{a0}", " ")
-  for index, content in plain.lines() {
+  var found = List<Row>(), filter = comment.Filter.new()
+  for index, content in as_it_looks(text).lines() {
     line = index + 1
     check_one_line(content.trim(), line)
-
-    if open_comment is some(opened_on) {
-      if closes_comment(content, line, opened_on) { open_comment = none }
-      continue
-    }
-
-    if content.strip_prefix("\"# ") is some(inside) {
-      if not closes_comment(inside, line, line) { open_comment = line }
-      continue
-    }
-
-    if is_comment(content.cut(',').0.trim()) {
-      check_cells_close(content, line)
-      continue
-    }
-
-    parsed = csv.rows(content, ',') catch e { fail csv_mistake(e.kind, line) }
-    written = parsed.first() else continue
-    last = written.find_last_where(cell => not cell.is_blank()) else continue
-    cells: List<Text> = written[..=last].map(cell => Text(cell.trim()))
-    if not is_comment(cells[0]) { found.push(Row { line, cells }) }
+    cells = trimmed(filter.read_line(content, line)) else continue
+    found.push(Row { line, cells })
   }
 
-  if open_comment is some(opened_on) { fail csv_mistake(:unclosed_quote, opened_on) }
+  filter.finish()
   found
 }
 
@@ -139,7 +82,7 @@ const reserved_names: List<Text> = ["tank", "trim", "list", "total", "delivered"
 
 // Refuses a name that couldn't begin a tank's row, or be printed.
 pub fn Row.tank_name(self, name: Str) -> Text {
-  is_ambiguous = reserved_names.has(name) or is_comment(name) or name.starts_with("[")
+  is_ambiguous = reserved_names.has(name) or comment.is_marked(name) or name.starts_with("[")
   if name.is_empty() or is_ambiguous or name.chars.any(char => char.is_unsafe_to_print()) {
     fail @mistake("\"{name}\" can't be a tank's name")
   }

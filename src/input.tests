@@ -1,3 +1,5 @@
+import csv
+
 test "comments, blank rows and a spreadsheet's padding are left out" {
   text = "\u{feff}# a 6\" pipe\r\n\r\na, b ,,d,,\r\n,,,\r\n\"# one, two\",,\r\n#1P,\"x,y\"\r\n"
   expect rows(text)
@@ -92,6 +94,17 @@ test refusal {
 test "a comment that lacks its closing quote isn't closed by one that has text after it" {
   expect refusal("\"# one\nb,2\n{each("# a 6\" pipe", "\"c\",3", "\"# two\"")}")
     == "1: a quote isn't closed, since there's text after the one on line 3"
+}
+
+test "a comment that lacks its closing quote is closed by a later one that ends a cell" {
+  expect rows("\"# one\nb,2\n# pipe 6\"{each("", ",wide")}\nc,3")
+    == [Row { line: 4, cells: ["c", "3"] }]
+}
+
+test "a mark that only shows once its quotes are off makes a comment, if the row is valid CSV" {
+  start = each("\"#\"", "\" # note\"")
+  expect rows("{start},1\nb,2") == [Row { line: 2, cells: ["b", "2"] }]
+  expect rows("{start},a 6\" pipe") fails Mistake { line: some(1), .. }
 }
 
 test "a quote that leaves no cell open is harmless in a comment" {
