@@ -43,17 +43,11 @@ pub fn parse(text: Str, ours: [Line]) -> Worksheet {
 }
 
 fn is_all_passed_over(ours: [Line], theirs: Worksheet) -> Bool {
-  empty_depths = empty_depths_of(ours)
-  theirs.all((label, _) => empty_depths.has(Label { ..label, item: :reading(:depth) }))
-    and not ours.any(line => theirs.has(line.label))
-}
+  // Nearly every worksheet has one of our lines, and that's quicker to find than building Labels.
+  if ours.any(line => theirs.has(line.label)) { return false }
 
-fn empty_depths_of(ours: [Line]) -> Set<Label> {
-  claim every label: Label {
-    result.has(label) == any line in ours { line.value == :empty and line.label == label }
-  }
-
-  Set.of(ours.filter_map(line => if line.value is :empty { some(line.label) } else { none }))
+  labels = Labels.on(ours)
+  theirs.all((label, _) => labels.treatment(label) == :passed_over)
 }
 
 fn parse_value(entry: Entry) -> Value? {
@@ -72,6 +66,43 @@ fn is_number(written: Str) -> Bool {
   lower = written.lower_ascii()
   exponent = lower.cut('e').1 else ""
   lower.to_float() is not none and exponent.bytes.count(b => b.is_digit()) <= max_exponent_digits
+}
+
+// What becomes of one of the customer's figures.
+type Treatment =
+  | compared     // We have a line for it, which may be one of an empty tank's four.
+  | passed_over  // Its tank is empty on our sheet, so we have no vcf, say, to hold it against.
+  | not_gauged   // Its tank isn't on our sheet.
+
+// The labels on our sheet: all of them, and those of the depths that are `empty`.
+type Labels { all: Set<Label>, empty_depths: Set<Label> }
+
+fn Labels.on(ours: [Line]) -> Labels {
+  claim every label: Label {
+    match result.treatment(label) {
+      :compared => has_label(ours, label)
+      :passed_over => not has_label(ours, label) and is_of_empty_tank(ours, label)
+      :not_gauged => not has_label(ours, label) and not is_of_empty_tank(ours, label)
+    }
+  }
+
+  Labels { all: Set.of(ours.map(line => line.label)), empty_depths: empty_depths_of(ours) }
+}
+
+fn Labels.treatment(self, label: Label) -> Treatment {
+  if @all.has(label) { return :compared }
+
+  // It's the depth of the same tank, in the same gauging, that says whether the tank is empty.
+  depth = Label { ..label, item: :reading(:depth) }
+  if @empty_depths.has(depth) { :passed_over } else { :not_gauged }
+}
+
+fn empty_depths_of(ours: [Line]) -> Set<Label> {
+  claim every label: Label {
+    result.has(label) == any line in ours { line.value == :empty and line.label == label }
+  }
+
+  Set.of(ours.filter_map(line => if line.value is :empty { some(line.label) } else { none }))
 }
 
 pub type Verdict = agrees | not_on_our_sheet(Label, Stated) | differs(index: Size, Stated)
@@ -115,11 +146,9 @@ pub fn compare(ours: [Line], theirs: Worksheet) -> Verdict {
     }
   }
 
-  labels = Set.of(ours.map(line => line.label))
-  empty_depths = empty_depths_of(ours)
+  labels = Labels.on(ours)
   for label, stated in theirs {
-    if empty_depths.has(Label { ..label, item: :reading(:depth) }) { continue }
-    if not labels.has(label) { return :not_on_our_sheet(label, stated) }
+    if labels.treatment(label) == :not_gauged { return :not_on_our_sheet(label, stated) }
   }
 
   for index, line in ours {
