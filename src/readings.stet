@@ -35,6 +35,9 @@ spec fn are_written(entries: [Entry], gauging: Gauging, given: GaugingReadings) 
     }
 }
 
+// What's entered for one reading. Only a depth can be `empty`.
+type Entered = number(Figure) | empty
+
 pub fn parse(text: Str) -> Readings {
   // No tank is counted twice, or gauged only once.
   claim if succeeds {
@@ -56,7 +59,7 @@ pub fn parse(text: Str) -> Readings {
       and are_written(entries, :closing, result.closing)
   }
 
-  var values = Map<Label, Figure>(), empty_depths = Set<Label>(), tanks = Set<Text>()
+  var values = Map<Label, Entered>(), tanks = Set<Text>()
   written = form.parse(text)
   for done, entry in written {
     invariant every before in written[..done] {
@@ -64,21 +67,18 @@ pub fn parse(text: Str) -> Readings {
     }
 
     invariant every label: Label {
-      if values.get(label) is some(value) { is_written(written, label, value) }
+      match values.get(label) {
+        some(:number(value)) => is_written(written, label, value)
+        some(:empty) => is_written_empty(written, label)
+        none => true
+      }
     }
-
-    invariant every label in empty_depths { is_written_empty(written, label) }
 
     if entry.label.item is not :reading(_) {
       fail entry.mistake("{entry.label.text()} is worked out, so it can't be entered")
     }
 
-    if entry.says_empty() {
-      empty_depths.add(entry.label)
-    } else {
-      values[entry.label] = input.number(entry.written, entry.line)
-    }
-
+    values[entry.label] = parse_value(entry)
     if entry.label.tank is some(name) { tanks.add(name) }
   }
 
@@ -86,55 +86,55 @@ pub fn parse(text: Str) -> Readings {
 
   // Both gaugings need every tank, or all the fuel in one would count as delivered.
   names = tanks.keys()
-  Readings {
-    opening: gather(values, empty_depths, :opening, names),
-    closing: gather(values, empty_depths, :closing, names),
-  }
+  Readings { opening: gather(values, :opening, names), closing: gather(values, :closing, names) }
 }
 
-fn gather(
-  values: Map<Label, Figure>,
-  empty_depths: Set<Label>,
-  gauging: Gauging,
-  tanks: [Text],
-) -> GaugingReadings {
+fn parse_value(entry: Entry) -> Entered {
+  if entry.says_empty() { :empty } else { :number(input.number(entry.written, entry.line)) }
+}
+
+fn gather(values: Map<Label, Entered>, gauging: Gauging, tanks: [Text]) -> GaugingReadings {
   claim if succeeds { names_of(result) == tanks }
   claim if succeeds {
-    values.get(label_of(gauging, none, :trim)) == result.tilt.trim
-      and values.get(label_of(gauging, none, :list)) == result.tilt.list
+    values.get(label_of(gauging, none, :trim)) == :number(result.tilt.trim)
+      and values.get(label_of(gauging, none, :list)) == :number(result.tilt.list)
       and every one in result.tanks {
         if one.dip is some(dip) {
-          values.get(label_of(gauging, one.name, :depth)) == dip.depth
-            and values.get(label_of(gauging, one.name, :temperature)) == dip.temperature
-            and values.get(label_of(gauging, one.name, :density)) == dip.density
+          values.get(label_of(gauging, one.name, :depth)) == :number(dip.depth)
+            and values.get(label_of(gauging, one.name, :temperature)) == :number(dip.temperature)
+            and values.get(label_of(gauging, one.name, :density)) == :number(dip.density)
         } else {
-          empty_depths.has(label_of(gauging, one.name, :depth))
+          values.get(label_of(gauging, one.name, :depth)) == :empty
         }
       }
   }
 
   GaugingReadings {
     tilt: Tilt {
-      trim: required(values, gauging, none, :trim),
-      list: required(values, gauging, none, :list),
+      trim: required(values, reading_label(gauging, none, :trim)),
+      list: required(values, reading_label(gauging, none, :list)),
     },
-    tanks: tanks.map(name => {
-      if empty_depths.has(Label { gauging, tank: name, item: :reading(:depth) }) {
-        return TankDip { name, dip: none }
-      }
-
-      dip = Dip {
-        depth: required(values, gauging, name, :depth),
-        temperature: required(values, gauging, name, :temperature),
-        density: required(values, gauging, name, :density),
-      }
-
-      TankDip { name, dip }
-    }),
+    tanks: tanks.map(name => TankDip { name, dip: gather_dip(values, gauging, name) }),
   }
 }
 
-fn required(values: Map<Label, Figure>, gauging: Gauging, tank: Str?, reading: Reading) -> Figure {
-  label = Label { gauging, tank, item: :reading(reading) }
-  values.get(label) else fail Mistake { line: none, message: "{label.text()} is missing" }
+// Returns none for an empty tank, which needs no temperature or density.
+fn gather_dip(values: Map<Label, Entered>, gauging: Gauging, tank: Str) -> Dip? {
+  depth = reading_label(gauging, tank, :depth)
+  if values.get(depth) == :empty { return none }
+
+  Dip {
+    depth: required(values, depth),
+    temperature: required(values, reading_label(gauging, tank, :temperature)),
+    density: required(values, reading_label(gauging, tank, :density)),
+  }
+}
+
+fn reading_label(gauging: Gauging, tank: Str?, reading: Reading) -> Label {
+  Label { gauging, tank, item: :reading(reading) }
+}
+
+fn required(values: Map<Label, Entered>, label: Label) -> Figure {
+  if values.get(label) is some(:number(value)) { return value }
+  fail Mistake { line: none, message: "{label.text()} is missing" }
 }
