@@ -1,3 +1,4 @@
+import ./mistakes { refusal_from }
 import ./samples { contract_text }
 
 test "each term is read into its own place" {
@@ -10,8 +11,7 @@ test "each term is read into its own place" {
 
 // What's said of the example once `from` is changed to `to`.
 fn refusal(from: Str, to: Str) -> Text {
-  _ = parse(contract_text.replace(from, to)) catch e { return "{e.line else 0}: {e.message}" }
-  "accepted"
+  refusal_from(() => parse(contract_text.replace(from, to)))
 }
 
 test refusal {

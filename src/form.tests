@@ -1,14 +1,14 @@
-fn listed(text: Str) -> Text {
-  entries = parse(text) catch e { return "{e.line else 0}: {e.message}" }
-  entries.map(entry => "{entry.line}: {entry.label.text()}={entry.written}").join("; ")
-}
+import ./mistakes { refusal_from }
 
 test "each cell is labelled by its section, row and column, and a blank one is left out" {
-  expect listed("[closing]\ntank,mass,vcf,depth\n1 P,2,,3\ntotal,4\n[delivery]\ndelivered,5")
+  entries = parse("[closing]\ntank,mass,vcf,depth\n1 P,2,,3\ntotal,4\n[delivery]\ndelivered,5")
+  expect entries.map(entry => "{entry.line}: {entry.label.text()}={entry.written}").join("; ")
     == "3: closing 1 P mass=2; 3: closing 1 P depth=3; 4: closing total=4; 6: delivered=5"
 }
 
-test listed {
+fn refusal(text: Str) -> Text { refusal_from(() => parse(text)) }
+
+test refusal {
   "[before]"                          => "1: expected [opening], [closing] or [delivery]"
   "[opening]\ntrim,1,2"               => "2: expected trim and one number"
   "[opening]\ntrim,1\ntrim,1"         => "3: opening trim is given twice"
@@ -20,5 +20,5 @@ test listed {
 }
 
 test "a header doesn't carry over to the next section" {
-  expect listed("[opening]\ntank,depth\n[closing]\n1P,1").starts_with("4: expected trim, list")
+  expect refusal("[opening]\ntank,depth\n[closing]\n1P,1").starts_with("4: expected trim, list")
 }

@@ -1,4 +1,5 @@
 import csv
+import ./mistakes { refusal_from }
 
 test "comments, blank rows and a spreadsheet's padding are left out" {
   text = "\u{feff}# a 6\" pipe\r\n\r\na, b ,,d,,\r\n,,,\r\n\"# one, two\",,\r\n#1P,\"x,y\"\r\n"
@@ -74,10 +75,7 @@ test "a spreadsheet's comment is passed over whole, or refused where a later cel
   }
 }
 
-fn refusal(text: Str) -> Text {
-  _ = rows(text) catch e { return "{e.line else 0}: {e.message}" }
-  "accepted"
-}
+fn refusal(text: Str) -> Text { refusal_from(() => rows(text)) }
 
 test refusal {
   "a\n\"# one\nb,2\n"            => "2: a quote isn't closed"

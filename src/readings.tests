@@ -1,3 +1,4 @@
+import ./mistakes { refusal_from }
 import ./samples { readings_text }
 
 test "each reading is read into its own place" {
@@ -11,8 +12,7 @@ test "each reading is read into its own place" {
 
 // What's said of the example once `from` is changed to `to`.
 fn refusal(from: Str, to: Str) -> Text {
-  _ = parse(readings_text.replace(from, to)) catch e { return "{e.line else 0}: {e.message}" }
-  "accepted"
+  refusal_from(() => parse(readings_text.replace(from, to)))
 }
 
 test refusal {

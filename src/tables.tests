@@ -1,3 +1,4 @@
+import ./mistakes { refusal_from }
 import ./samples { tables_text }
 
 test "each table is filed under its tank" {
@@ -11,10 +12,7 @@ test "each table is filed under its tank" {
 }
 
 // What's said of the example once `from` is changed to `to`.
-fn refusal(from: Str, to: Str) -> Text {
-  _ = parse(tables_text.replace(from, to)) catch e { return "{e.line else 0}: {e.message}" }
-  "accepted"
-}
+fn refusal(from: Str, to: Str) -> Text { refusal_from(() => parse(tables_text.replace(from, to))) }
 
 test refusal {
   "[list 1S]", "[list 1P]"            => "41: [list 1P] is given twice"
