@@ -1,7 +1,5 @@
 import ./figure { Figure }
-import ./readings
-import ./samples { contract_text }
-import ./tables
+import ./samples { calculate_in_tonnes, contract_text }
 
 // Takes each tank's opening and closing mass, and returns the shares, the rounding and the
 // delivered figure.
@@ -9,23 +7,11 @@ fn column(
   masses: [(Figure, Figure)],
   total_rounding: Str,
 ) -> (List<Millionths>, Millionths, Millionths) {
-  // Each tank holds a tonne for each unit of depth.
-  var barge = "[vcf]\ntemperature,1001.1\n15,1\n", opening = "", closing = ""
-  for at, (before, after) in masses {
-    barge.add("[volume T{at}]\ndepth,volume\n0,0\n999999.999,999999.999\n")
-    opening.add("T{at},{before},15,1001.1\n")
-    closing.add("T{at},{after},15,1001.1\n")
-  }
-
-  level = "trim,0\nlist,0\ntank,depth,temperature,density\n"
-  given = readings.parse("[opening]\n{level}{opening}[closing]\n{level}{closing}")
-  terms = contract.parse(
-    contract_text
-      .replace("corrected_depth,1", "corrected_depth,0.001")
-      .replace("total,0.01,half_up", "total,{total_rounding}")
-  )
-
-  found = break_down(terms, delivery.work_out(terms, tables.parse(barge), given))
+  terms = contract_text
+    .replace("corrected_depth,1", "corrected_depth,0.001")
+    .replace("total,0.01,half_up", "total,{total_rounding}")
+  ours = calculate_in_tonnes(masses, terms)
+  found = break_down(ours.terms, ours.worked)
   rounding = Millionths.units(Int(found.rounding_units))
   (found.shares.map(share => share.tonnes), rounding, found.delivered)
 }

@@ -1,13 +1,7 @@
-import ./contract
-import ./delivery
-import ./readings
-import ./samples { contract_text, customer_text, readings_text, tables_text }
-import ./tables
+import ./samples { calculate, customer_text, readings_text, stripped_readings }
 
 fn verdict(text: Str, entered: Str = readings_text) -> Verdict {
-  terms = contract.parse(contract_text)
-  worked = delivery.work_out(terms, tables.parse(tables_text), readings.parse(entered))
-  ours = sheet.lines(terms, worked)
+  ours = calculate(entered: entered).lines
   compare(ours, parse(text, ours))
 }
 
@@ -45,7 +39,7 @@ test "a worksheet with no figures, or one that isn't a number, is refused" {
 }
 
 // The verdict when we have 1P as empty at the closing, which is lines 28 to 31.
-fn stripped_verdict(text: Str) -> Verdict { verdict(text, readings_text.replace("1412", "empty")) }
+fn stripped_verdict(text: Str) -> Verdict { verdict(text, stripped_readings) }
 
 test "empty agrees with empty, and with no number, whichever side wrote it" {
   expect stripped_verdict("[closing]\ntank,depth\n1P,empty") == :agrees

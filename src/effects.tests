@@ -1,5 +1,9 @@
-import ./readings
-import ./samples { contract_text, readings_text, tables_text }
+import ./calculation { Calculation }
+import ./samples { calculate, calculate_in_tonnes, contract_text, readings_text }
+
+fn effects_of(ours: Calculation) -> List<Effect> {
+  of_each_reading(ours.terms, ours.barge, ours.given, ours.worked)
+}
 
 fn moved(given: Readings, label: Label, amount: Millionths) -> Readings {
   var changed = given
@@ -17,14 +21,9 @@ fn moved(given: Readings, label: Label, amount: Millionths) -> Readings {
   changed
 }
 
-fn change_by_running_again(
-  terms: Contract,
-  barge: Tables,
-  before: Readings,
-  after: Readings,
-) -> Millionths? {
-  again = delivery.work_out(terms, barge, after) catch _ { return none }
-  again.delivered() - delivery.work_out(terms, barge, before).delivered()
+fn change_by_running_again(ours: Calculation, changed: Readings) -> Millionths? {
+  again = delivery.work_out(ours.terms, ours.barge, changed) catch _ { return none }
+  again.delivered() - ours.worked.delivered()
 }
 
 // These keep the corrected depth inside the example's tables, and reach the other readings' edges.
@@ -39,35 +38,28 @@ test "each effect is what running again with that reading gives" (
   mode: Round,
   starts_empty: Bool,
 ) {
-  terms = contract.parse(contract_text.replace("half_up", mode.name))
-  barge = tables.parse(tables_text)
-  given = readings.parse(
-    readings_text
+  ours = calculate(
+    terms: contract_text.replace("half_up", mode.name),
+    entered: readings_text
       .replace("1412,44,", "{depth},{temperature},")
       .replace("0.75", "{trim}")
-      .replace("1P,5230,45.5", if starts_empty { "1P,empty," } else { "1P,5230,45.5" })
+      .replace("1P,5230,45.5", if starts_empty { "1P,empty," } else { "1P,5230,45.5" }),
   )
 
-  found = of_each_reading(terms, barge, given, delivery.work_out(terms, barge, given))
+  found = effects_of(ours)
   expect Set.of(found.map(effect => effect.label)).size == if starts_empty { 13 } else { 16 }
   for effect in found {
-    lower = moved(given, effect.label, -effect.step)
-    higher = moved(given, effect.label, effect.step)
-    expect effect.lower == change_by_running_again(terms, barge, given, lower)
-    expect effect.higher == change_by_running_again(terms, barge, given, higher)
+    lower = moved(ours.given, effect.label, -effect.step)
+    higher = moved(ours.given, effect.label, effect.step)
+    expect effect.lower == change_by_running_again(ours, lower)
+    expect effect.higher == change_by_running_again(ours, higher)
   }
 }
 
 // The effect of a step in the opening depth of a tank that holds a tonne for each unit of depth,
 // beside another that holds `other` tonnes.
 fn depth_effect(depth: Figure, other: Figure) -> (Millionths?, Millionths?) {
-  volumes = "depth,volume\n0,0\n999999.5,999999.5"
-  barge =
-    tables.parse("[volume A]\n{volumes}\n[volume B]\n{volumes}\n[vcf]\ntemperature,1001.1\n15,1")
-  terms = contract.parse(contract_text)
-  dips = "trim,0\nlist,0\ntank,depth,temperature,density\nA,{depth},15,1001.1\nB,{other},15,1001.1"
-  given = readings.parse("[opening]\n{dips}\n[closing]\n{dips}")
-  effect = of_each_reading(terms, barge, given, delivery.work_out(terms, barge, given))[2]
+  effect = effects_of(calculate_in_tonnes([(depth, depth), (other, other)]))[2]
   (effect.lower, effect.higher)
 }
 

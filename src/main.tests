@@ -1,6 +1,6 @@
 // These tests run the real main on a simulated machine.
 import server/scenarios { CommandResult, run_command, start_command, write_file }
-import ./samples { contract_text, customer_text, readings_text, tables_text }
+import ./samples { contract_text, customer_text, readings_text, stripped_readings, tables_text }
 
 const example_output: Str = embed "../example/output.txt"
 const command = "tables contract readings"
@@ -245,9 +245,11 @@ test "the tanks that weren't gauged are named, in the tables' order" with scenar
 const stripped_output: Str = embed "../test/expected/stripped.txt"
 const empty_slop_output: Str = embed "../test/expected/empty_slop.txt"
 
-test "a stripped tank has four lines, and no step effects" with scenarios {
+test "a stripped tank has four lines and no step effects, whatever follows its depth"
+    with scenarios {
   with_example(() => {
-    expect run_with("1412,44,991.2", "empty,,") == CommandResult { stdout: stripped_output }
+    write_file("readings", stripped_readings.replace("empty", "empty{each("", ",,", ",44,991.2")}"))
+    expect run_command(command) == CommandResult { stdout: stripped_output }
   })
 }
 
@@ -268,7 +270,7 @@ test "an empty tank still needs a volume table" with scenarios {
 
 test "their other figures for an empty tank aren't counted" with scenarios {
   with_example(() => {
-    write_file("readings", readings_text.replace("1412,44,991.2", "empty,,"))
+    write_file("readings", stripped_readings)
     theirs = "[closing]\ntank,depth,temperature,density,vcf,mass\n1P,empty,44,991.2,0.9801,0\n"
       + "1S,1367,44.5,991.2,0.9797,113.823\n[delivery]\ndelivered,845.58\n"
     agrees = "The customer's worksheet agrees on all that it gives:"
@@ -287,7 +289,7 @@ test "a tank that only one side has as empty is disputed at its depth" with scen
       "It leaves out 37 earlier lines, which couldn't be compared.",
     ])
 
-    write_file("readings", readings_text.replace("1412,44,991.2", "empty,,"))
+    write_file("readings", stripped_readings)
     theirs =
       "[closing]\ntank,depth,temperature,density\n1P,0,44,991.2\n[delivery]\ndelivered,845.58"
     verdict = [
@@ -378,7 +380,7 @@ test "a figure that's refused has no worth, and the rest are still compared" wit
 
 test "a tank that only one side has as empty is filled or emptied" with scenarios {
   with_example(() => {
-    write_file("readings", readings_text.replace("1412,44,991.2", "empty"))
+    write_file("readings", stripped_readings)
     theirs = """
       [closing]
       trim,1.6
@@ -403,7 +405,7 @@ test "a tank that only one side has as empty is filled or emptied" with scenario
 
 test "a dip alone can't fill an empty tank, and an ungauged one shows at the total" with scenarios {
   with_example(() => {
-    write_file("readings", readings_text.replace("1412,44,991.2", "empty"))
+    write_file("readings", stripped_readings)
     theirs = """
       [closing]
       tank,depth,observed_volume,mass

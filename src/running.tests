@@ -1,10 +1,8 @@
-import ./readings
-import ./samples { contract_text, readings_text, tables_text }
+import ./samples { calculate, readings_text, stripped_readings }
 
-fn with_example(scene: fn(edit Running), entered: Str = readings_text) {
-  terms = contract.parse(contract_text)
-  barge = tables.parse(tables_text)
-  var running = Running.new(terms, barge, delivery.work_out(terms, barge, readings.parse(entered)))
+fn with_running_sheet(scene: fn(edit Running), entered: Str = readings_text) {
+  ours = calculate(entered: entered)
+  var running = Running.new(ours.terms, ours.barge, ours.worked)
   scene(edit running)
 }
 
@@ -20,9 +18,7 @@ fn at(text: Str) -> Label {
 
 // Whether every line is as it is on our sheet for these readings.
 fn Running.is_sheet_for(self, entered: Str) -> Bool {
-  terms = contract.parse(contract_text)
-  worked = delivery.work_out(terms, tables.parse(tables_text), readings.parse(entered))
-  sheet.lines(terms, worked).all(line => @figure(line.label) == line.value)
+  calculate(entered: entered).lines.all(line => @figure(line.label) == line.value)
 }
 
 test "putting a reading in gives the sheet that entering it would" {
@@ -35,7 +31,7 @@ test "putting a reading in gives the sheet that entering it would" {
     ("closing 1P depth", Amendment.empty, "1412", "empty"),
   )
 
-  with_example((edit running) => {
+  with_running_sheet((edit running) => {
     expect running.put_in(at(label), amendment) == running.delivered - 727.15
     expect running.is_sheet_for(readings_text.replace(from, to))
   })
@@ -51,7 +47,7 @@ test "a figure that's refused changes nothing" {
     ("opening 1P mass", Figure(999_999)),
   )
 
-  with_example((edit running) => {
+  with_running_sheet((edit running) => {
     expect running.put_in(at(label), :number(value)) is none
     expect running.is_sheet_for(readings_text)
     expect running.put_in(at("opening 1P wcf"), :number(1)) == 4.83
@@ -59,7 +55,7 @@ test "a figure that's refused changes nothing" {
 }
 
 test "a figure that's put in stays when a later one is" {
-  with_example((edit running) => {
+  with_running_sheet((edit running) => {
     expect running.put_in(at("opening 1P observed_volume"), :number(500)) == 1.86
     expect running.put_in(at("opening 1P vcf"), :number(1)) == 10.35
     expect running.put_in(at("opening total"), :number(1000.001)) == 28.391
@@ -68,10 +64,8 @@ test "a figure that's put in stays when a later one is" {
   })
 }
 
-const stripped: Text = readings_text.replace("1412", "empty")
-
 test "an empty tank takes a dip, and is then worked out like any other" {
-  with_example(entered: stripped, (edit running) => {
+  with_running_sheet(entered: stripped_readings, (edit running) => {
     dip = Dip { depth: 1412, temperature: 44, density: 991.2 }
     expect running.put_in(at("closing 1P depth"), :dip(Dip { ..dip, temperature: 61 })) is none
     expect running.put_in(at("closing 1P depth"), :dip(dip)) == -118.43
@@ -80,7 +74,7 @@ test "an empty tank takes a dip, and is then worked out like any other" {
 }
 
 test "an empty tank's figures don't follow from each other, and only its mass counts" {
-  with_example(entered: stripped, (edit running) => {
+  with_running_sheet(entered: stripped_readings, (edit running) => {
     expect running.figure(at("closing 1P vcf")) is none
     expect running.put_in(at("closing 1P observed_volume"), :number(7)) == 0
     expect running.figure(at("closing 1P standard_volume")) == :number(0)
@@ -90,7 +84,7 @@ test "an empty tank's figures don't follow from each other, and only its mass co
 }
 
 test "the delivered figure may pass a million" {
-  with_example((edit running) => {
+  with_running_sheet((edit running) => {
     expect running.put_in(at("opening total"), :number(999_999)) == 999_039.6
     expect running.put_in(at("closing total"), :number(-999_999)) == 1_000_231.25
     expect running.figure(at("delivered")) == :number(1_999_998)
