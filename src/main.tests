@@ -491,14 +491,17 @@ test "what each tank gave is from our own figures, whatever the customer has" wi
   })
 }
 
+// The example's readings, with 1S entered first, and deeper at the closing than at the opening.
+const starboard_gained: Text = readings_text
+  .replace("1S,5185,46,991.2\n", "")
+  .replace("1P,5230", "1S,2100,46,991.2\n1P,5230")
+  .replace("1367", "2300")
+
 test "the tanks are in the sheet's order, and one that gained fuel is negative" with scenarios {
   with_example(() => {
-    given = readings_text
-      .replace("1S,5185,46,991.2\n", "")
-      .replace("1P,5230", "1S,2100,46,991.2\n1P,5230")
-      .replace("1367", "2300")
-    expect_by_tank(given, ["1S         -16.47", "1P         364.41", "delivered  347.94"])
-    expect below_sheet(run_command(command)) == "\nGained 16.469 t, so check its readings: 1S\n\n"
+    expect_by_tank(starboard_gained, [
+      "1S         -16.47", "1P         364.41", "delivered  347.94",
+    ])
   })
 }
 
@@ -523,7 +526,6 @@ test "what a tank gave is rounded and printed like a total" with scenarios {
     write_file("contract", contract_text.replace("total,0.01,half_up", "total,0.1,floor"))
     given = readings_text.replace("5185,46,991.2", "empty").replace("1367", "400")
     expect_by_tank(given, ["1P         364.4", "1S         -29.8", "delivered  334.6"])
-    expect below_sheet(run_command(command)) == "\nGained 29.778 t, so check its readings: 1S\n\n"
   })
 }
 
@@ -548,6 +550,18 @@ test "the column ends on the sheet's delivered figure, by a row for the rounding
     write_file("tables", tables_text.replace("1S", "[rounding]"))
     expect run_command("{command} --by-tank")
       == refused("tables:25: \"[rounding]\" can't be a tank's name")
+  })
+}
+
+test "what each tank gave is listed for readings that start with a long comment" with scenarios {
+  with_example(() => {
+    comment = "\"# Barge A\nVoyage 12\",,,\n"
+    expect_by_tank(comment + readings_text.replace("1412", "1410"), [
+      "1P          364.60",
+      "1S          362.74",
+      "[rounding]   -0.01",
+      "delivered   727.33",
+    ])
   })
 }
 
@@ -637,6 +651,17 @@ test "each tank that gained is named in the sheet's order, even if the barge gai
   })
 }
 
+test "a gain is the exact difference, however the totals are rounded" with scenarios {
+  with_example(() => {
+    write_file("readings", starboard_gained)
+    expect below_sheet(run_command(command)) == "\nGained 16.469 t, so check its readings: 1S\n\n"
+
+    write_file("contract", contract_text.replace("total,0.01,half_up", "total,0.1,floor"))
+    write_file("readings", readings_text.replace("5185,46,991.2", "empty").replace("1367", "400"))
+    expect below_sheet(run_command(command)) == "\nGained 29.778 t, so check its readings: 1S\n\n"
+  })
+}
+
 test "a gain is named just when it shows in the printed masses" with scenarios {
   with_example(() => {
     write_file("tables", bare_tables.replace("90.125", "0.9"))
@@ -662,13 +687,6 @@ test "a comment of several lines is passed over in every file" with scenarios {
       "  ours    0.9791",
       "  theirs  0.9790  (line 9 of their file)",
       "It leaves out 2 earlier lines, which couldn't be compared.",
-    ])
-
-    expect_by_tank(comment + readings_text.replace("1412", "1410"), [
-      "1P          364.60",
-      "1S          362.74",
-      "[rounding]   -0.01",
-      "delivered   727.33",
     ])
   })
 }
