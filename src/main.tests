@@ -40,6 +40,15 @@ pub fn bare_readings(list: Str) -> Text {
   "[opening]\n{gauging}\n[closing]\n{gauging}"
 }
 
+// A barge with one tank, 2C, whose volume table has trim columns. It has the example's vcf table.
+pub const center_tables: Text = "[volume 2C]\ndepth,0,2\n0,1.2,0.4\n2000,201.5,196.3\n"
+  + "4000,410.25,404.05\n\n[vcf]"
+  + (tables_text.cut_text("[vcf]").1 else panic("it's in the example"))
+
+pub const center_readings: Text =
+  "[opening]\ntrim,0.5\nlist,0\ntank,depth,temperature,density\n2C,3500,42,987.5\n\n"
+    + "[closing]\ntrim,2\nlist,0\ntank,depth,temperature,density\n2C,2000,40,985\n"
+
 // The slop tank is named first, by its list table, though its volume table comes last.
 pub const tables_with_slop: Text = "[list slop]\ndepth,-2,2\n0,5,-5\n1000,5,-5\n"
   + tables_text

@@ -5,6 +5,8 @@ import ../main {
 }
 import ../samples { contract_text, readings_text }
 
+const swapped_output: Str = embed "../../test/expected/swapped.txt"
+
 // All that's printed between the sheet's delivered line and the step effects.
 fn below_sheet(result: CommandResult) -> Text {
   expect (result.exit_code, result.stderr) == (0, "")
@@ -18,6 +20,14 @@ test "a barge that gained fuel gets a negative figure and a warning" with scenar
     swapped = run_with("1412,44,991.2\n1S,1367", "5900,44,991.2\n1S,5900")
     expect swapped.exit_code == 0
     expect swapped.stdout.contains("the barge gained fuel")
+  })
+}
+
+test "swapped gaugings get a warning for the barge, and one for each tank" with scenarios {
+  with_example(() => {
+    swapped = readings_text.replace("[opening]", "[closing]").replace("\n[closing]", "\n[opening]")
+    write_file("readings", swapped)
+    expect run_command("{command} --by-tank") == CommandResult { stdout: swapped_output }
   })
 }
 

@@ -1,6 +1,9 @@
 // Deliveries that are refused, though their files can be read.
 import server/scenarios { run_command, write_file }
-import ../main { bare_readings, bare_tables, command, refused, run_with, with_example }
+import ../main {
+  bare_readings, bare_tables, center_readings, center_tables, command, refused, run_with,
+  with_example,
+}
 import ../samples { contract_text, tables_text }
 
 test "a refused reading is explained, and no figure is printed" with scenarios {
@@ -30,6 +33,21 @@ test "a dip outside the volume table is refused, though it would round to the ta
     write_file("readings", bare_readings("0").replace("T,900", "T,{depth}"))
     expect run_command(command) == refused(
       "opening T: depth {depth} is outside the [volume T] table, which runs from 0 to 900"
+    )
+  })
+}
+
+test "a volume table's trim columns don't let in a list, or a dip past its end" with scenarios {
+  with_example(() => {
+    write_file("tables", center_tables)
+    write_file("readings", center_readings.replace("0.5\nlist,0", "0.5\nlist,0.1"))
+    expect run_command(command)
+      == refused("opening 2C: list 0.1 isn't 0, and there's no [list 2C] table")
+
+    write_file("contract", contract_text.replace("corrected_depth,1", "corrected_depth,5"))
+    write_file("readings", center_readings.replace("3500", "4002"))
+    expect run_command(command) == refused(
+      "opening 2C: depth 4002 is outside the [volume 2C] table, which runs from 0 to 4000"
     )
   })
 }

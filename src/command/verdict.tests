@@ -27,6 +27,16 @@ test "the first line that the customer disputes is named, with both figures" wit
   })
 }
 
+test "a tank's name in another case is a tank that we didn't gauge, ahead of any line"
+    with scenarios {
+  with_example(() => {
+    expect compare_with(customer_text.replace("1S", "1s")) == judged(1, [
+      "The customer's worksheet first disagrees at a tank that we didn't gauge.",
+      "Line 7 of their file has opening 1s depth 5185.",
+    ])
+  })
+}
+
 test "an agreement says how much was compared" with scenarios {
   with_example(() => {
     expect compare_with(readings_text) == judged(0, [
