@@ -8,7 +8,7 @@ Each case is run with --by-tank too.
 """
 import collections
 import contextlib
-import copy
+import dataclasses
 import decimal
 import itertools
 import os
@@ -31,6 +31,12 @@ ROUNDING_STEPS = {
     "total": ["0.001", "0.05", "1"],
 }
 READING_STEPS = {"trim": "0.05", "list": "0.1", "depth": "1", "temperature": "0.5", "density": "0.1"}
+
+# A tank's tables end at the full depth. But now and then a volume table is shortened, so that a dip
+# can be past its end and still inside the tilt tables.
+FULL_DEPTH = 6000
+SHORTENED_DEPTH = 5900
+
 EMPTY = "empty"
 MILLION = 1_000_000
 DEPARTURES_TITLE = "Where their worksheet departs, and what each departure is worth in tonnes delivered:"
@@ -38,6 +44,28 @@ EFFECTS_TITLE = "Change in the delivered mass"
 
 # How often each kind of case came up, so that none can drop out of the draw unnoticed.
 seen = collections.Counter()
+
+
+@dataclasses.dataclass
+class Rounding:
+    step: Fraction
+    mode: str
+
+    def apply(self, value):
+        steps = as_decimal(Fraction(value) / self.step).to_integral_value("ROUND_" + self.mode.upper())
+        return int(steps) * self.step
+
+
+@dataclasses.dataclass
+class Case:
+    tables: dict  # the entries, by title, row heading and column heading
+    roundings: dict  # a Rounding for each stage
+    weighing: str
+    readings: dict  # a value for each label, such as "opening 1P depth"
+
+    def tanks(self):
+        """Returns the names of those that were gauged, in the sheet's order."""
+        return [label.split()[1] for label in self.readings if label.startswith("opening") and label.endswith("depth")]
 
 
 class Refused(Exception):
@@ -64,14 +92,21 @@ def interpolate(points, x):
     return points[below] + (points[above] - points[below]) * (x - below) / (above - below)
 
 
+def outside_message(at, name, value, title, headings):
+    span = f"{text(min(headings))} to {text(max(headings))}"
+    return f"{at}: {name} {text(value)} is outside the [{title}] table, which runs from {span}"
+
+
+def is_inside(value, headings):
+    return min(headings) <= value <= max(headings)
+
+
 def look_up(tables, title, at, **readings):
     """`readings` names the row's reading, and then the column's."""
     table = tables[title]
     for (name, value), headings in zip(readings.items(), [table, table[min(table)]]):
-        low, high = min(headings), max(headings)
-        if not low <= value <= high:
-            where = f"the [{title}] table, which runs from {text(low)} to {text(high)}"
-            raise Refused(f"{name} outside", f"{at}: {name} {text(value)} is outside {where}")
+        if not is_inside(value, headings):
+            raise Refused(f"{name} outside", outside_message(at, name, value, title, headings))
     row, column = readings.values()
     return interpolate({heading: interpolate(cells, column) for heading, cells in table.items()}, row)
 
@@ -88,20 +123,19 @@ def has_trim_columns(tables, tank):
     return list(tables[f"volume {tank}"][0]) != [0]
 
 
-def work_out(tables, terms, readings, kept={}):
+def work_out(case, kept={}):
     """Returns the sheet, as a value for each label. The lines in `kept` are taken as they are."""
-    sheet = {}
+    tables, readings, sheet = case.tables, case.readings, {}
 
     def write(label, value):
         sheet[label] = kept.get(label, value)
         return sheet[label]
 
     def stage(place, name, value):
-        step, mode = terms[name]
-        steps = as_decimal(Fraction(value) / step).to_integral_value("ROUND_" + mode.upper())
-        if abs(int(steps) * step) >= MILLION:
+        rounded = case.roundings[name].apply(value)
+        if abs(rounded) >= MILLION:
             raise Refused("too large", f"{place}: {name} reaches a million, which is too large")
-        return write(f"{place} {name}", int(steps) * step)
+        return write(f"{place} {name}", rounded)
 
     def reading(place, name):
         return write(f"{place} {name}", readings[f"{place} {name}"])
@@ -109,7 +143,7 @@ def work_out(tables, terms, readings, kept={}):
     for gauging in ["opening", "closing"]:
         trim, heel = reading(gauging, "trim"), reading(gauging, "list")
         total = 0
-        for tank in tank_names(readings):
+        for tank in case.tanks():
             at = f"{gauging} {tank}"
             if reading(at, "depth") == EMPTY:
                 write(f"{at} observed_volume", Fraction(0))
@@ -121,16 +155,16 @@ def work_out(tables, terms, readings, kept={}):
             for_trim = 0 if is_by_trim else tilt_correction(tables, tank, at, depth, "trim", trim)
             for_trim = stage(at, "trim_correction", for_trim)
             for_list = stage(at, "list_correction", tilt_correction(tables, tank, at, depth, "list", heel))
-            low, high = min(tables[f"volume {tank}"]), max(tables[f"volume {tank}"])
-            if not any(low <= d <= high for d in [depth, depth + for_trim + for_list]):
-                where = f"the [volume {tank}] table, which runs from {text(low)} to {text(high)}"
-                raise Refused("dip beyond the volume table", f"{at}: depth {text(depth)} is outside {where}")
+            depths = tables[f"volume {tank}"].keys()
+            if not is_inside(depth, depths) and not is_inside(depth + for_trim + for_list, depths):
+                message = outside_message(at, "depth", depth, f"volume {tank}", depths)
+                raise Refused("dip beyond the volume table", message)
             depth = stage(at, "corrected_depth", depth + for_trim + for_list)
             volume = look_up(tables, f"volume {tank}", at, corrected_depth=depth, trim=trim if is_by_trim else 0)
             volume = stage(at, "observed_volume", volume)
             vcf = stage(at, "vcf", look_up(tables, "vcf", at, temperature=temperature, density=density))
             standard = stage(at, "standard_volume", volume * vcf)
-            air = Fraction("0.0011") if terms["weigh"] == "in_air" else 0
+            air = Fraction("0.0011") if case.weighing == "in_air" else 0
             total += stage(at, "mass", standard * stage(at, "wcf", density / 1000 - air))
         stage(gauging, "total", total)
     write("delivered", sheet["opening total"] - sheet["closing total"])
@@ -160,7 +194,7 @@ def reconcile(case, ours, theirs):
         if expected == EMPTY:
             labels += [label.removesuffix("depth") + name for name in ["temperature", "density"]]
         try:
-            again = work_out(*case, kept | {each: to_put_in(theirs.get(each)) for each in labels})
+            again = work_out(case, kept | {each: to_put_in(theirs.get(each)) for each in labels})
             worth, running = again["delivered"] - running["delivered"], again
             seen["filled" if expected == EMPTY else "emptied" if theirs[label] == EMPTY else f"put in {label.split()[-1]}"] += 1
         except Refused as refused:
@@ -171,43 +205,39 @@ def reconcile(case, ours, theirs):
     return departures, running
 
 
-def effect(tables, terms, readings, delivered, label, sign):
-    moved = copy.copy(readings)
+def effect(case, delivered, label, sign):
+    moved = dict(case.readings)
     moved[label] += sign * Fraction(READING_STEPS[label.split()[-1]])
     try:
-        return work_out(tables, terms, moved)["delivered"] - delivered
+        return work_out(dataclasses.replace(case, readings=moved))["delivered"] - delivered
     except Refused:
         return "refused"
-
-
-def tank_names(readings):
-    return [label.split()[1] for label in readings if label.startswith("opening") and label.endswith("depth")]
 
 
 def is_of_empty_tank(sheet, label):
     return sheet.get(f"{label.rpartition(' ')[0]} depth") == EMPTY
 
 
-def not_gauged(tables, readings):
-    named = dict.fromkeys(title.split()[1] for title in tables if title != "vcf")
-    return [f"Not gauged, so not counted: {tank}\n" for tank in named if tank not in tank_names(readings)]
+def not_gauged(case):
+    named = dict.fromkeys(title.split()[1] for title in case.tables if title != "vcf")
+    return [f"Not gauged, so not counted: {tank}\n" for tank in named if tank not in case.tanks()]
 
 
-def gained(terms, readings, ours):
+def gained(case, ours):
     lines = []
-    for tank in tank_names(readings):
+    for tank in case.tanks():
         rise = ours[f"closing {tank} mass"] - ours[f"opening {tank} mass"]
         if rise > 0:
-            lines.append(f"Gained {show(rise, terms['mass'][0])} t, so check its readings: {tank}\n")
+            lines.append(f"Gained {show(rise, case.roundings['mass'].step)} t, so check its readings: {tank}\n")
             seen["a gain in a barge that gave" if ours["delivered"] > 0 else "a gain in a barge that didn't"] += 1
             seen["a gain from empty"] += ours[f"opening {tank} depth"] == EMPTY
     seen["several gains"] += len(lines) > 1
     return lines
 
 
-def below_sheet(tables, terms, readings, ours):
+def below_sheet(case, ours):
     """Returns all that's printed between the delivered line and the step effects."""
-    groups = [not_gauged(tables, readings), gained(terms, readings, ours)]
+    groups = [not_gauged(case), gained(case, ours)]
     return "\n" + "".join("".join(lines) + "\n" for lines in groups if lines)
 
 
@@ -224,7 +254,7 @@ def make_up(rng):
             return rng.choice([headings[0] - Fraction(1, scale), headings[-1] + Fraction(1, scale)])
         return Fraction(rng.choice(headings)) if rng.random() < 0.3 else number(headings[0], headings[-1], scale)
 
-    depths, trims, heels = [0, 700, 1000, 2500, 3100, 6000], [-1, 0, 2, 3], [-2, 0, 1]
+    depths, trims, heels = [0, 700, 1000, 2500, 3100, FULL_DEPTH], [-1, 0, 2, 3], [-2, 0, 1]
     temperatures, densities = [15, 30, 37, 60], [840, 900, 991]
     tables = {"vcf": table(temperatures, densities, lambda _: number(0.96, 1, 100_000))}
     for density in densities:  # Warmer oil never shrinks.
@@ -235,14 +265,14 @@ def make_up(rng):
     for tank in tanks:
         is_by_trim = rng.random() < 0.5
         tables[f"volume {tank}"] = table(depths, trims if is_by_trim else [0], lambda d: number(d / 10, d / 10 + 9, 1000))
-        tables[f"list {tank}"] = table([0, 6000], heels, lambda _: number(-30, 30, 1))
+        tables[f"list {tank}"] = table([0, FULL_DEPTH], heels, lambda _: number(-30, 30, 1))
         if not is_by_trim:
-            tables[f"trim {tank}"] = table([0, 3000, 6000], trims, lambda _: number(-90, 90, 1))
+            tables[f"trim {tank}"] = table([0, 3000, FULL_DEPTH], trims, lambda _: number(-90, 90, 1))
 
     # The tanks are gauged in any order, and often some are only in the tables.
     gauged = rng.sample(tanks, rng.randint(1, 4))
-    terms = {name: (Fraction(rng.choice(steps)), rng.choice(MODES)) for name, steps in ROUNDING_STEPS.items()}
-    terms["weigh"] = rng.choice(["in_air", "in_vacuum"])
+    roundings = {name: Rounding(Fraction(rng.choice(steps)), rng.choice(MODES)) for name, steps in ROUNDING_STEPS.items()}
+    weighing = rng.choice(["in_air", "in_vacuum"])
     readings = {}
     for gauging in ["opening", "closing"]:
         readings[f"{gauging} trim"], readings[f"{gauging} list"] = near(trims, 20), near(heels, 10)
@@ -261,8 +291,8 @@ def make_up(rng):
     # Now and then a volume table ends just short of a dip that the tilt tables cover.
     if rng.random() < 0.08:
         tank = rng.choice(gauged)
-        tables[f"volume {tank}"][Fraction(5900)] = tables[f"volume {tank}"].pop(6000)
-        readings[f"opening {tank} depth"] = 5900 + number(0.1, 2, 10)
+        tables[f"volume {tank}"][Fraction(SHORTENED_DEPTH)] = tables[f"volume {tank}"].pop(FULL_DEPTH)
+        readings[f"opening {tank} depth"] = SHORTENED_DEPTH + number(0.1, 2, 10)
 
     # Some barges have empty tanks, whose other readings may be blank or outside every table.
     share = rng.choice([0, 0, 0.3, 0.7])
@@ -271,17 +301,16 @@ def make_up(rng):
             readings[f"{at} depth"] = EMPTY
             for label in [f"{at} temperature", f"{at} density"]:
                 readings[label] = rng.choice([readings[label], "", Fraction(0)])
-    return dict(rng.sample(list(tables.items()), len(tables))), terms, readings
+    return Case(dict(rng.sample(list(tables.items()), len(tables))), roundings, weighing, readings)
 
 
 def make_up_customer(rng, case, ours):
     """Returns the figures on a customer's worksheet, as a value for each label."""
-    tables, terms, readings = case
     theirs = dict(ours)
     if rng.random() < 0.3:  # They round one stage their own way, and carry that through.
-        own_terms = {**terms, rng.choice(list(ROUNDING_STEPS)): (Fraction("0.0002"), rng.choice(MODES))}
+        own_way = {rng.choice(list(ROUNDING_STEPS)): Rounding(Fraction("0.0002"), rng.choice(MODES))}
         with contextlib.suppress(Refused):
-            theirs = work_out(tables, own_terms, readings)
+            theirs = work_out(dataclasses.replace(case, roundings=case.roundings | own_way))
     elif rng.random() < 0.3:  # They slip, or dip a tank that we have as empty, and carry that through.
         numbers = [label for label in ours if ours[label] != EMPTY]
         slips = {label: ours[label] + Fraction(rng.randint(-99, 99), 100) for label in rng.sample(numbers, 2)}
@@ -289,7 +318,7 @@ def make_up_customer(rng, case, ours):
             dip = {"depth": "120", "temperature": rng.choice(["44", "44.0000005"]), "density": "950"}
             slips.update({f"{at} {name}": Fraction(value) for name, value in dip.items()})
         with contextlib.suppress(Refused):
-            theirs = work_out(*case, slips)
+            theirs = work_out(case, slips)
     for label in rng.sample(list(ours), rng.choice([0, 0, 1, 3])):  # They slip in copying a figure.
         sizes = ["1e-12", "0.0000005", "0.000001", "0.01", "1", "9000", "999000", "1e20"]
         slip = rng.choice([-1, 1]) * Fraction(rng.choice(sizes))
@@ -301,8 +330,11 @@ def make_up_customer(rng, case, ours):
         if is_empty:  # They give figures that we have no line for.
             names = ["temperature", "density", "trim_correction", "list_correction", "corrected_depth", "vcf", "wcf"]
             theirs.update({f"{at} {name}": Fraction(44) for name in rng.sample(names, rng.randint(0, 3))})
-    has_short_table = any(5900 in table for table in tables.values())
-    if rng.random() < (0.5 if has_short_table else 0.05):  # They make no correction for the tilt.
+
+    # They make no correction for the tilt. That's likelier with a shortened volume table, since
+    # only there can it leave our dip outside.
+    has_shortened_table = any(max(table) == SHORTENED_DEPTH for table in case.tables.values())
+    if rng.random() < (0.5 if has_shortened_table else 0.05):
         theirs.update({label: Fraction(0) for label in ours if label.endswith("_correction")})
     if rng.random() < 0.1:  # They read the tilt differently.
         theirs[f"{rng.choice(['opening', 'closing'])} {rng.choice(['trim', 'list'])}"] += Fraction("0.1")
@@ -383,27 +415,27 @@ def run(*options):
     return subprocess.run(command, capture_output=True, encoding="utf-8")
 
 
-def write_case(tables, terms, readings):
+def write_case(case):
     with open("tables", "w") as file:
-        for title, rows in tables.items():
+        for title, rows in case.tables.items():
             columns = [text(column) for column in next(iter(rows.values()))]
             corner = "temperature" if title == "vcf" else "depth"
             print(f"[{title}]\n{corner}", *(["volume"] if columns == ["0"] else columns), sep=",", file=file)
             for heading, cells in rows.items():
                 print(*map(text, [heading, *cells.values()]), sep=",", file=file)
     with open("contract", "w") as file:
-        print("weigh", terms["weigh"], sep=",", file=file)
-        for name in ROUNDING_STEPS:
-            print("round", name, text(terms[name][0]), terms[name][1], sep=",", file=file)
+        print("weigh", case.weighing, sep=",", file=file)
+        for name, rounding in case.roundings.items():
+            print("round", name, text(rounding.step), rounding.mode, sep=",", file=file)
         for name, step in READING_STEPS.items():
             print("step", name, step, sep=",", file=file)
     with open("readings", "w") as file:
         for gauging in ["opening", "closing"]:
             print(f"[{gauging}]\ntank,depth,temperature,density", file=file)
             for name in ["trim", "list"]:
-                print(name, text(readings[f"{gauging} {name}"]), sep=",", file=file)
-            for tank in tank_names(readings):
-                cells = [readings[f"{gauging} {tank} {n}"] for n in ["depth", "temperature", "density"]]
+                print(name, text(case.readings[f"{gauging} {name}"]), sep=",", file=file)
+            for tank in case.tanks():
+                cells = [case.readings[f"{gauging} {tank} {n}"] for n in ["depth", "temperature", "density"]]
                 print(tank, *map(text, cells), sep=",", file=file)
 
 
@@ -425,12 +457,10 @@ def show(value, step):
 
 def by_tank(case, ours):
     """Returns the rows of what each tank gave, as a name and a figure."""
-    _, terms, readings = case
-    step, mode = terms["total"]
     rows = []
-    for tank in tank_names(readings):
+    for tank in case.tanks():
         gave = ours[f"opening {tank} mass"] - ours[f"closing {tank} mass"]
-        rows.append((tank, int(as_decimal(gave / step).to_integral_value("ROUND_" + mode.upper())) * step))
+        rows.append((tank, case.roundings["total"].apply(gave)))
         seen["a tank gave" if gave > 0 else "a tank gained" if gave < 0 else "a tank didn't change"] += 1
     left_over = ours["delivered"] - sum(figure for _, figure in rows)
     seen["rounding adds" if left_over > 0 else "rounding takes away" if left_over < 0 else "no rounding row"] += 1
@@ -441,7 +471,7 @@ def check_by_tank(seed, case, ours, without, *options):
     """`without` is the same run without --by-tank. If that's refused, it has no step effects to add to."""
     added = ""
     if without.stdout:
-        rows = [(name, show(figure, case[1]["total"][0])) for name, figure in by_tank(case, ours)]
+        rows = [(name, show(figure, case.roundings["total"].step)) for name, figure in by_tank(case, ours)]
         left, right = [max(map(len, column)) for column in zip(*rows)]
         added = "".join(f"{name:<{left}}  {figure:>{right}}\n" for name, figure in rows)
     expected = without.stdout.replace(EFFECTS_TITLE, f"What each tank gave, in tonnes:\n{added}\n{EFFECTS_TITLE}")
@@ -461,7 +491,8 @@ def check_reconciliation(seed, case, ours, theirs, stated, compared):
         assert added == "", seed
         return
 
-    steps = {name: case[1][name][0] for name in ROUNDING_STEPS} | {n: Fraction(s) for n, s in READING_STEPS.items()}
+    steps = {name: rounding.step for name, rounding in case.roundings.items()}
+    steps |= {name: Fraction(step) for name, step in READING_STEPS.items()}
     total_step = steps["delivered"] = steps["total"]
 
     def signed(worth):
@@ -498,11 +529,12 @@ def check_customer(seed, rng, case, ours, output):
 
 def check(seed):
     rng = random.Random(seed)
-    case = tables, _, readings = make_up(rng)
-    write_case(*case)
+    case = make_up(rng)
+    tables, readings = case.tables, case.readings
+    write_case(case)
     result = run()
     try:
-        expected = work_out(*case)
+        expected = work_out(case)
     except Refused as refused:
         assert (result.returncode, result.stdout) == (2, ""), seed
         assert result.stderr == f"barge: {refused.message}\n", (seed, result.stderr, refused.message)
@@ -512,12 +544,12 @@ def check(seed):
 
     assert result.returncode == 0, (seed, result.stderr)
     sheet, warnings, effects = split_output(result.stdout)
-    assert warnings == below_sheet(*case, expected), (seed, warnings)
+    assert warnings == below_sheet(case, expected), (seed, warnings)
     assert [(row[1], value_of(row[2])) for row in cells_of(sheet, 1)] == list(expected.items()), seed
 
     printed = [[row[0]] + [value_of(c) for c in row[2:]] for row in cells_of(effects, 2)]
     stepped = [label for label in readings if not is_of_empty_tank(expected, label)]
-    changes = [[label] + [effect(*case, expected["delivered"], label, sign) for sign in [-1, 1]] for label in stepped]
+    changes = [[label] + [effect(case, expected["delivered"], label, sign) for sign in [-1, 1]] for label in stepped]
     assert printed == changes, seed
     check_by_tank(seed, case, expected, result)
 
@@ -525,8 +557,8 @@ def check(seed):
         check_customer(seed, rng, case, expected, result.stdout)
 
     seen["worked out"] += 1
-    empty = [t for t in tank_names(readings) if readings[f"opening {t} depth"] == EMPTY]
-    tanks = [t for t in tank_names(readings) if t not in empty]
+    empty = [t for t in case.tanks() if readings[f"opening {t} depth"] == EMPTY]
+    tanks = [t for t in case.tanks() if t not in empty]
     seen["every tank empty"] += not tanks
     seen["empty in both gaugings"] += any(readings[f"closing {t} depth"] == EMPTY for t in empty)
     seen[f"{warnings.count('Not gauged')} not gauged"] += 1
