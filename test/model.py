@@ -42,9 +42,6 @@ MILLION = 1_000_000
 DEPARTURES_TITLE = "Where their worksheet departs, and what each departure is worth in tonnes delivered:"
 EFFECTS_TITLE = "Change in the delivered mass"
 
-# How often each kind of case came up, so that none can drop out of the draw unnoticed.
-seen = collections.Counter()
-
 
 @dataclasses.dataclass
 class Rounding:
@@ -66,6 +63,15 @@ class Case:
     def tanks(self):
         """Returns the names of those that were gauged, in the sheet's order."""
         return [label.split()[1] for label in self.readings if label.startswith("opening") and label.endswith("depth")]
+
+
+@dataclasses.dataclass
+class Departure:
+    number: int  # of the line on our sheet
+    label: str
+    expected: Fraction | str
+    worth: Fraction | str
+    refused_as: str | None  # the kind of refusal, if the worth is "refused"
 
 
 class Refused(Exception):
@@ -183,7 +189,7 @@ def to_put_in(value):
 
 
 def reconcile(case, ours, theirs):
-    """Returns each departure's line, label, expected figure and worth, and the last running sheet."""
+    """Returns the departures, and the last running sheet."""
     running, departures = ours, []
     for number, label in enumerate(ours, 1):
         if label not in theirs or label not in running or theirs[label] == running[label]:
@@ -195,13 +201,11 @@ def reconcile(case, ours, theirs):
             labels += [label.removesuffix("depth") + name for name in ["temperature", "density"]]
         try:
             again = work_out(case, kept | {each: to_put_in(theirs.get(each)) for each in labels})
-            worth, running = again["delivered"] - running["delivered"], again
-            seen["filled" if expected == EMPTY else "emptied" if theirs[label] == EMPTY else f"put in {label.split()[-1]}"] += 1
+            worth, refused_as = again["delivered"] - running["delivered"], None
+            running = again
         except Refused as refused:
-            worth = "refused"
-            seen[f"departure refused: {refused.kind}"] += 1
-        seen["departs, though it equals ours"] += theirs[label] == ours[label]
-        departures.append((number, label, expected, worth))
+            worth, refused_as = "refused", refused.kind
+        departures.append(Departure(number, label, expected, worth, refused_as))
     return departures, running
 
 
@@ -223,15 +227,16 @@ def not_gauged(case):
     return [f"Not gauged, so not counted: {tank}\n" for tank in named if tank not in case.tanks()]
 
 
+def mass_given(ours, tank):
+    return ours[f"opening {tank} mass"] - ours[f"closing {tank} mass"]
+
+
 def gained(case, ours):
     lines = []
     for tank in case.tanks():
-        rise = ours[f"closing {tank} mass"] - ours[f"opening {tank} mass"]
+        rise = -mass_given(ours, tank)
         if rise > 0:
             lines.append(f"Gained {show(rise, case.roundings['mass'].step)} t, so check its readings: {tank}\n")
-            seen["a gain in a barge that gave" if ours["delivered"] > 0 else "a gain in a barge that didn't"] += 1
-            seen["a gain from empty"] += ours[f"opening {tank} depth"] == EMPTY
-    seen["several gains"] += len(lines) > 1
     return lines
 
 
@@ -403,7 +408,6 @@ def judge(ours, printed, theirs, stated):
             return f"differs at {label.split()[-1]}", 1, words
 
     compared = [label for label in theirs if label in ours]
-    seen["agrees, with figures passed over"] += len(compared) < len(theirs)
     words = f"agrees on all that it gives: {len(compared)} of {len(ours)} lines."
     if "delivered" not in theirs:
         return "agrees with no quantity", 0, f"{words} It gives no delivered figure, so the quantity isn't agreed yet."
@@ -459,11 +463,8 @@ def by_tank(case, ours):
     """Returns the rows of what each tank gave, as a name and a figure."""
     rows = []
     for tank in case.tanks():
-        gave = ours[f"opening {tank} mass"] - ours[f"closing {tank} mass"]
-        rows.append((tank, case.roundings["total"].apply(gave)))
-        seen["a tank gave" if gave > 0 else "a tank gained" if gave < 0 else "a tank didn't change"] += 1
+        rows.append((tank, case.roundings["total"].apply(mass_given(ours, tank))))
     left_over = ours["delivered"] - sum(figure for _, figure in rows)
-    seen["rounding adds" if left_over > 0 else "rounding takes away" if left_over < 0 else "no rounding row"] += 1
     return rows + [("[rounding]", left_over)] * (left_over != 0) + [("delivered", ours["delivered"])]
 
 
@@ -487,6 +488,7 @@ def check_reconciliation(seed, case, ours, theirs, stated, compared):
     assert result.stdout.startswith(compared.stdout), seed
     added = result.stdout.removeprefix(compared.stdout)
     departures, running = reconcile(case, ours, theirs)
+    count_departures(ours, theirs, departures)
     if not departures:
         assert added == "", seed
         return
@@ -498,13 +500,14 @@ def check_reconciliation(seed, case, ours, theirs, stated, compared):
     def signed(worth):
         return worth if worth == "refused" else "+" * (worth > 0) + show(worth, total_step)
 
-    rows = [
-        [str(number), label, show(expected, steps[label.split()[-1]]), stated[label][0], signed(worth)]
-        for number, label, expected, worth in departures
-    ]
+    def row(departure):
+        expected = show(departure.expected, steps[departure.label.split()[-1]])
+        written, _ = stated[departure.label]
+        return [str(departure.number), departure.label, expected, written, signed(departure.worth)]
+
     start, end = ours["delivered"], running["delivered"]
     last = f"Our {show(start, total_step)} t becomes {show(end, total_step)} t, a change of {signed(end - start)} t."
-    expected = [[DEPARTURES_TITLE], ["line", "figure", "expected", "theirs", "worth"], *rows, [last]]
+    expected = [[DEPARTURES_TITLE], ["line", "figure", "expected", "theirs", "worth"], *map(row, departures), [last]]
     assert added.startswith("\n") and cells_of(added, 1) == expected, (seed, added, expected)
 
 
@@ -516,7 +519,7 @@ def check_customer(seed, rng, case, ours, output):
     if all(label not in ours and is_of_empty_tank(ours, label) for label in theirs):
         refusal = (2, "", "barge: customer: there are no figures to compare\n")
         assert (result.returncode, result.stdout, result.stderr) == refusal, seed
-        seen["only figures that are passed over" if theirs else "no figures"] += 1
+        count_refused_worksheet(theirs)
         return
 
     printed = {row[1]: row[2] for row in cells_of(split_output(output)[0], 1)}
@@ -524,13 +527,12 @@ def check_customer(seed, rng, case, ours, output):
     sheet, verdict = result.stdout.split("\nThe customer's worksheet ")
     assert sheet == output, seed
     assert (result.returncode, verdict.split(), result.stderr) == (exit_code, words.split(), ""), (seed, verdict, words)
-    seen[kind] += 1
+    count_verdict(kind, ours, theirs)
 
 
 def check(seed):
     rng = random.Random(seed)
     case = make_up(rng)
-    tables, readings = case.tables, case.readings
     write_case(case)
     result = run()
     try:
@@ -539,7 +541,7 @@ def check(seed):
         assert (result.returncode, result.stdout) == (2, ""), seed
         assert result.stderr == f"barge: {refused.message}\n", (seed, result.stderr, refused.message)
         check_by_tank(seed, case, None, result)
-        seen[refused.kind] += 1
+        count_refusal(refused)
         return
 
     assert result.returncode == 0, (seed, result.stderr)
@@ -548,7 +550,7 @@ def check(seed):
     assert [(row[1], value_of(row[2])) for row in cells_of(sheet, 1)] == list(expected.items()), seed
 
     printed = [[row[0]] + [value_of(c) for c in row[2:]] for row in cells_of(effects, 2)]
-    stepped = [label for label in readings if not is_of_empty_tank(expected, label)]
+    stepped = [label for label in case.readings if not is_of_empty_tank(expected, label)]
     changes = [[label] + [effect(case, expected["delivered"], label, sign) for sign in [-1, 1]] for label in stepped]
     assert printed == changes, seed
     check_by_tank(seed, case, expected, result)
@@ -556,35 +558,125 @@ def check(seed):
     for _ in range(4):
         check_customer(seed, rng, case, expected, result.stdout)
 
-    seen["worked out"] += 1
+    count_sheet(case)
+    count_gains(case, expected)
+    count_by_tank(case, expected)
+
+
+seen = collections.Counter()
+
+FIGURES = [*READING_STEPS, *ROUNDING_STEPS, "delivered"]
+
+REFUSALS = [
+    *(f"{name} outside" for name in [*READING_STEPS, "corrected_depth"]),
+    "dip beyond the volume table",
+    "no trim table",
+    "no list table",
+]
+
+
+def count_refusal(refused):
+    seen[refused.kind] += 1
+
+
+SHEETS = [
+    *(f"{count} not gauged" for count in range(4)),
+    "every tank empty",
+    "empty in both gaugings",
+    "dip that the tilt brings in",
+    "level, with no trim table",
+    "level, with no list table",
+]
+
+
+def count_sheet(case):
+    tables, readings = case.tables, case.readings
     empty = [t for t in case.tanks() if readings[f"opening {t} depth"] == EMPTY]
-    tanks = [t for t in case.tanks() if t not in empty]
-    seen["every tank empty"] += not tanks
+    dipped = [t for t in case.tanks() if t not in empty]
+    seen["worked out"] += 1
+    seen[f"{len(not_gauged(case))} not gauged"] += 1
+    seen["every tank empty"] += not dipped
     seen["empty in both gaugings"] += any(readings[f"closing {t} depth"] == EMPTY for t in empty)
-    seen[f"{warnings.count('Not gauged')} not gauged"] += 1
-    seen["dip that the tilt brings in"] += any(readings[f"opening {t} depth"] > max(tables[f"volume {t}"]) for t in tanks)
-    seen["level, with no trim table"] += any(f"trim {t}" not in tables and not has_trim_columns(tables, t) for t in tanks)
-    seen["level, with no list table"] += any(f"list {t}" not in tables for t in tanks)
+    seen["dip that the tilt brings in"] += any(readings[f"opening {t} depth"] > max(tables[f"volume {t}"]) for t in dipped)
+    seen["level, with no trim table"] += any(f"trim {t}" not in tables and not has_trim_columns(tables, t) for t in dipped)
+    seen["level, with no list table"] += any(f"list {t}" not in tables for t in dipped)
+
+
+GAINS = ["a gain in a barge that gave", "a gain in a barge that didn't", "a gain from empty", "several gains"]
+
+
+def count_gains(case, ours):
+    tanks = [tank for tank in case.tanks() if mass_given(ours, tank) < 0]
+    seen["a gain in a barge that gave" if ours["delivered"] > 0 else "a gain in a barge that didn't"] += len(tanks)
+    seen["a gain from empty"] += sum(ours[f"opening {tank} depth"] == EMPTY for tank in tanks)
+    seen["several gains"] += len(tanks) > 1
+
+
+BY_TANK = ["a tank gave", "a tank gained", "a tank didn't change", "rounding adds", "rounding takes away", "no rounding row"]
+
+
+def count_by_tank(case, ours):
+    for tank in case.tanks():
+        gave = mass_given(ours, tank)
+        seen["a tank gave" if gave > 0 else "a tank gained" if gave < 0 else "a tank didn't change"] += 1
+    left_over = dict(by_tank(case, ours)).get("[rounding]", 0)
+    seen["rounding adds" if left_over > 0 else "rounding takes away" if left_over < 0 else "no rounding row"] += 1
+
+
+REFUSED_WORKSHEETS = ["no figures", "only figures that are passed over"]
+
+
+def count_refused_worksheet(theirs):
+    seen["only figures that are passed over" if theirs else "no figures"] += 1
+
+
+VERDICTS = [
+    "agrees in full",
+    "agrees in part",
+    "agrees with no quantity",
+    "agrees, with figures passed over",
+    *(f"differs at {name}" for name in FIGURES),
+    "only ours is empty",
+    "only theirs is empty",
+    "a tank that we didn't gauge",
+]
+
+
+def count_verdict(kind, ours, theirs):
+    seen[kind] += 1
+    seen["agrees, with figures passed over"] += kind.startswith("agrees") and any(label not in ours for label in theirs)
+
+
+DEPARTURES = [
+    *(f"departure refused: {why}" for why in [*REFUSALS, "too large", "their figure is too large", "a dip alone"]),
+    "filled",
+    "emptied",
+    *(f"put in {name}" for name in FIGURES),
+    "departs, though it equals ours",
+]
+
+
+def count_departures(ours, theirs, departures):
+    for departure in departures:
+        label = departure.label
+        if departure.refused_as:
+            seen[f"departure refused: {departure.refused_as}"] += 1
+        elif departure.expected == EMPTY:
+            seen["filled"] += 1
+        elif theirs[label] == EMPTY:
+            seen["emptied"] += 1
+        else:
+            seen[f"put in {label.split()[-1]}"] += 1
+        seen["departs, though it equals ours"] += theirs[label] == ours[label]
+
+
+REQUIRED = REFUSALS + SHEETS + GAINS + BY_TANK + REFUSED_WORKSHEETS + VERDICTS + DEPARTURES
+
+
+def check_all_came_up():
+    assert seen["worked out"] >= 200 and all(seen[kind] >= 5 for kind in REQUIRED), seen
 
 
 for seed in range(1000):
     check(seed)
-
-kinds = [f"{name} outside" for name in [*READING_STEPS, "corrected_depth"]]
-kinds += ["dip beyond the volume table", "dip that the tilt brings in"]
-kinds += ["no trim table", "no list table", "level, with no trim table", "level, with no list table"]
-kinds += [f"differs at {name}" for name in [*READING_STEPS, *ROUNDING_STEPS, "delivered"]]
-kinds += ["agrees in full", "agrees in part", "agrees with no quantity", "a tank that we didn't gauge", "no figures"]
-kinds += [f"{count} not gauged" for count in range(4)]
-kinds += ["every tank empty", "empty in both gaugings"]
-kinds += ["only ours is empty", "only theirs is empty", "agrees, with figures passed over"]
-kinds += ["only figures that are passed over"]
-kinds += [f"put in {name}" for name in [*READING_STEPS, *ROUNDING_STEPS, "delivered"]]
-kinds += ["filled", "emptied", "departs, though it equals ours"]
-kinds += [f"departure refused: {name} outside" for name in [*READING_STEPS, "corrected_depth"]]
-kinds += [f"departure refused: {why}" for why in ["a dip alone", "their figure is too large", "too large"]]
-kinds += [f"departure refused: {why}" for why in ["no trim table", "no list table", "dip beyond the volume table"]]
-kinds += ["a tank gave", "a tank gained", "a tank didn't change"]
-kinds += ["a gain in a barge that gave", "a gain in a barge that didn't", "a gain from empty", "several gains"]
-kinds += ["rounding adds", "rounding takes away", "no rounding row"]
-assert seen["worked out"] >= 200 and all(seen[kind] >= 5 for kind in kinds), seen
+check_all_came_up()
