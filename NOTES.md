@@ -35,70 +35,55 @@ None.
 
 ## Other rules
 
-- A table entry with more places than the contract keeps is rounded by its stage, and the sheet
-  prints both.
-- A list table corrects the depth. One that corrects the volume, in cubic metres, isn't supported.
-- Both tilt corrections are looked up at the depth as it was dipped.
-- The volume table is read at the corrected depth after that's rounded. If the corrected depth is
-  outside the table, it's refused, even for a dip of 0. It isn't taken as empty or as full.
-- A depth that's on an entry is rounded like any other. If it's rounded to 5, a level dip of 1002
-  misses an entry at 1002, and a dip on a last entry at 6003 is refused as 6005.
-- A dip that's outside the volume table is refused, unless its tilt corrections bring it inside.
-  Rounding the corrected depth can't bring it in.
-- A tank with no table for trim, or for list, is refused unless that tilt is 0.
-- A tank can't have both a trim table and a volume table with trim columns.
-- Every tank in the readings has to be in both gaugings, and is printed in the order that it first
-  appears.
-- A tank that's only in the tables isn't counted. It's named below the delivered figure, in the order
-  that the tables file first names it, in a table of any kind.
-- Only a depth may be `empty`, and only in lower case. No table is read for that tank in that
-  gauging, and it has four lines and no step effects there.
-- An empty tank's temperature and density are optional. One that's given in the readings has to be a
-  number below a million with at most six places, though it isn't used.
-- Readings are used as they're entered, and needn't be multiples of their steps.
-- A density of 1.1 or less is refused, since it's probably in kg/L.
-- A table is refused if it has a blank entry, or a volume that's negative or falls as the depth rises.
-- A vcf that rises is refused at the warmer row's line, though the slip may be in the row above.
-- A row is also a comment if its first cell is `#`, or is quoted and starts with `# `, since that's
-  how a spreadsheet saves one.
+These are the ones that neither SPEC.md nor README.md gives.
+
+### Files
+
+- A line ends with LF or CR LF. Any other line break inside one, such as a lone CR or U+2028, is
+  refused, even in a comment. The last line needn't be ended, so a file that's cut off inside its last
+  number is read as it is.
+- A row is also a comment if its first cell is just `#`.
 - A cell starts with a quote only if no space comes before it. So `# he said, "wait` is a comment of
   one line.
-- A comment's quoted first cell has to end at its closing quote. If text follows that quote, it's
-  refused at the line where it opened, since the quote may belong to a later row.
-- The last line needn't be ended, so a file that's cut off inside its last number is read as it is.
-- A line ends with LF or CR LF. Any other line break inside one, such as a lone CR or U+2028, is
-  refused, even in a comment.
-- A stage or a total that reaches a million is refused.
-- A refusal prints no figures at all.
+- A tank can't be called tank, trim, list, total or delivered, or have a name that reads as a comment
+  or starts with `[`. So no tank can be taken for the `[rounding]` row.
+
+### Tables
+
+- A table is refused if it has a blank entry, or a volume that's negative or falls as the depth rises.
+- A vcf that rises is refused at the warmer row's line, though the slip may be in the row above.
+- A tank's trim is allowed for by a trim table or by its volume table's trim columns, and never both.
+  A tank with no table for trim, or for list, is refused unless that tilt is 0.
+- A list table that corrects the volume, in cubic metres, isn't supported.
+- A corrected depth outside the volume table is refused, even for a dip of 0, and isn't taken as empty
+  or as full. Rounding can take a depth off an entry or past the end: at a step of 5, a level dip of
+  1002 misses an entry at 1002, and one on a last entry at 6003 is refused as 6005.
+
+### Readings and the sheet
+
+- Readings are used as they're entered, and needn't be multiples of their steps.
+- A density of 1.1 or less is refused, since it's probably in kg/L.
+- A temperature or density that's entered for an empty tank has to be a number like any other, though
+  it isn't used.
+- The sheet has the tanks in the order that they first appear in the readings. Those that weren't
+  gauged are in the order that the tables file first names them, in a table of any kind.
 - If the barge gained fuel, the delivered figure is negative, with a warning, and the exit code is 0.
-- Every reading on the sheet but `empty` is moved a step each way, one at a time.
-- If a stepped reading would be refused, its effect is shown as "refused", and the sheet stands.
-- The "first" line that differs is the first to be worked out, whatever order the customer wrote in.
-- The customer's figures are compared as numbers, with no tolerance, so 491.8 agrees with 491.800.
-  They may have any number of places, but an exponent of more than three digits is refused.
-- `empty` agrees only with `empty`, and not with 0, whichever side wrote it.
-- For a tank that we have as empty, the customer's figures beyond its four lines have to be numbers,
-  but the verdict neither compares nor counts them.
-- A line that the customer leaves out is no disagreement, and the verdict says how much was
-  compared. A worksheet with no figures is refused, and so is one whose only figures are those that
-  are passed over for our empty tanks.
-- An agreement with no delivered figure says that the quantity isn't agreed yet, and exits with 0.
+- What a tank gave is rounded with its sign, so `floor` takes a gain of 29.71 to -29.8 at a step of 0.1.
+
+### The customer's worksheet
+
 - One worksheet is compared in a run, so a second `--customer` is refused.
-- A tank of the customer's that we didn't gauge is reported ahead of any line. That includes
-  their `1s` for 1S, or a row `Total,959.40`.
-- Tank names are matched exactly, including case. A tank can't be called tank, trim, list, total or
-  delivered, or have a name that reads as a comment or a heading.
-- A customer's figure reaches a million if it does so with either sign, once it's rounded to six
-  places. So 999999.9999995 is `refused` in a reconciliation.
-- The temperature and density that come with their dip for our `empty` are rounded to six places
-  too, and the dip is `refused` if either reaches a million.
-- A figure that's put in needn't be plausible: a negative vcf or mass gets a worth. The running
-  delivered figure is neither a stage nor a total, so it may pass a million.
+- Their figures are compared as numbers, with no tolerance, so 491.8 agrees with 491.800. They may have
+  any number of places, but an exponent of more than three digits is refused.
+- Tank names are matched exactly, including case, and a tank of theirs that we didn't gauge is reported
+  ahead of any line. That includes their `1s` for 1S, or a row `Total,959.40`.
+- A figure that a reconciliation puts in needn't be plausible: a negative vcf or mass gets a worth.
 - A departure is tried with our own later readings. So their trim is `refused` if it takes our dip
   outside a table, even where their own dip, further down, would be inside.
-- In a reconciliation, the customer's reading is inside or outside a table as it's put in, at six
-  places. So for a table that ends at 60, their 60.0000004 has a worth, and 60.0000005 is `refused`.
-- The `[rounding]` row is there only if it isn't 0. It has brackets because a tank may be called
-  rounding, but no tank's name can start with `[`.
-- What a tank gave is rounded with its sign, so `floor` takes a gain of 29.71 to -29.8 at a step of 0.1.
-  It's neither a stage nor a total, so it's printed even if it rounds to a million, as is `[rounding]`.
+
+### Reaching a million
+
+- A stage, a total or a figure that a reconciliation puts in is refused if it reaches a million with
+  either sign. The customer's figure is rounded to six places first, so 999999.9999995 is `refused`. The
+  temperature and density that come with their dip for our `empty` are rounded too, and either can get
+  that dip refused. The running delivered figure, what a tank gave and `[rounding]` have no such limit.
