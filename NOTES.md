@@ -42,7 +42,7 @@ These are the ones that neither SPEC.md nor README.md gives.
 - A line ends with LF or CR LF. Any other line break inside one, such as a lone CR or U+2028, is
   refused, even in a comment. The last line needn't be ended, so a file that's cut off inside its last
   number is read as it is.
-- A row is also a comment if its first cell is just `#`.
+- A row is also a comment if its first cell is just `#`, or has spaces before its `# `.
 - A cell starts with a quote only if no space comes before it. So `# he said, "wait` is a comment of
   one line.
 - A tank can't be called tank, trim, list, total or delivered, or have a name that reads as a comment
