@@ -14,11 +14,10 @@ import ./tables { Kind }
 import ./tank
 
 // Puts a blank line between the parts of the output. A part that has nothing to say is "".
-pub fn join_parts(parts: [Text]) -> Text {
+pub fn join_parts(take parts: List<Text>) -> Text {
   var output = ""
-  for part in parts {
-    if not output.is_empty() and not part.is_empty() { output.add("\n") }
-    output.add(part)
+  for part in take parts {
+    if output.is_empty() { output = part } else if not part.is_empty() { output.add("\n{part}") }
   }
 
   output
